@@ -1,0 +1,16 @@
+# Notes
+
+## Open questions
+- **Does the eye pull on a speck while it rests?** SPEC.md says that a speck drifts after the gaze, and also that only eye movements, drag and sinking move it. We take the second strictly: a speck is pushed only at the moment that the focus moves. There is no spring, wall or chance, so a speck can leave the screen, and later eye movements draw it back.
+- **Must the ticks on a word be consecutive?** We say yes. Looking away, or one covered letter, starts the word again.
+- **Is there a time limit?** We say no. The clock counts up, and the score is the reading speed.
+- **Does every page add a speck?** We stop at six, since a long book would otherwise be unreadable.
+
+## Rules that must always hold
+1. Words count one at a time, in order. I can't skip one, and I never lose one that I've read.
+2. A word counts when I've rested on it long enough with no letter covered, and never sooner.
+3. A speck moves only because my eye moved, by its own drag, and by sinking steadily.
+4. The text never shifts while I read it.
+5. What I see is what counts: a word is held up just when a speck on the screen hides some of it.
+6. I get every word of my file once, in its order, and I can always finish the page.
+7. My reading speed is the words that I read over the time on the clock.
