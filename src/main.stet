@@ -1,0 +1,48 @@
+// speck FILE
+//
+// A reading game for the terminal, played against a floater in your eye.
+import cli
+import io
+import screen_io { ScreenIo }
+import terminal
+import extra/term_ui as ui
+import ./page { Page }
+import ./view
+
+// Read a page against the clock while a floater drifts after your gaze.
+data Options { file: cli.File }
+
+Options is cli.Cli { file as "FILE" }
+
+// How long the program has to finish after a signal such as SIGTERM.
+const time_to_stop = 5s
+
+// Takes over the terminal, runs the view until it ends, and then puts the terminal back.
+fn run_on_screen(edit shown: Page) -> ui.Ending {
+  options = ui.Options { uses_mouse: false, uses_alt: false }
+  (ending, received) = terminal.full_screen(time_to_stop, screen => with ScreenIo = screen.io() {
+    ui.run(edit shown, options, (edit draft, edit provider) => with ui.View = edit provider {
+      view.show(draft)
+    })
+  })
+
+  // If a signal stopped the program, it exits by that signal once main has returned.
+  if received is some(signal) { Signals.exit_with_signal(signal) }
+  ending
+}
+
+fn main() -> u8 {
+  options = cli.read<Options>("speck") catch e { return cli.report(e) }
+  bytes = io.read(options.file.path()) catch e { return io.report(1, "speck: {e}") }
+  var shown =
+    Page.at(bytes.utf8_lossy(), 0) else return io.report(1, "speck: there are no words to read")
+
+  ending = run_on_screen(edit shown) catch e {
+    return io.report(1, "speck: can't use the terminal: {e}")
+  }
+
+  match ending {
+    :quit => 0
+    :interrupted => 130  // as a shell reports Ctrl-C
+  }
+}

@@ -1,0 +1,55 @@
+// These tests run the real main on a fake terminal. Time is simulated, so waiting takes no time.
+import sockets { FakeSignals }
+import system { FakeDisk, FakeEnv, FakeLog, FakeStdin, FakeStdout }
+import unix { FakeTerminal }
+
+fn disk_with_book() -> FakeDisk {
+  var disk = FakeDisk.new()
+  disk.files["book.txt"] = copy "Ishmael".bytes
+  disk
+}
+
+with Env = FakeEnv { vars: Map(), arguments: ["book.txt"] },
+  Fs, Disk = disk_with_book(),
+  Log = FakeLog.new(),
+  Signals = FakeSignals.new(),
+  Stdin = FakeStdin { input: [], stays_open: true },
+  Stdout, Console = FakeStdout.new(),
+  Terminal = FakeTerminal.new()
+
+fn has_logged(text: Str) -> Bool { Log.lines.any(line => line.contains(text)) }
+
+test "the file is shown, q quits, and the terminal is put back" {
+  run_as_written()  // If the q were lost, the program would rightly keep running.
+  Stdin.after(1s, "q")
+  expect main() == 0 and Terminal.mode is :normal
+  expect Stdout.out.contains("Ishmael")
+}
+
+test "Ctrl-C isn't a success" {
+  run_as_written()
+  Stdin.after(1s, "\x03")
+  expect main() == 130
+}
+
+test "the terminal is put back after SIGTERM" {
+  run_as_written()  // If the signal were lost, the program would rightly keep running.
+  Signals.after(1s, :term)
+  _ = main()
+  expect Terminal.mode is :normal and Signals.exit_signal == :term
+}
+
+test "it says so if there's no terminal" {
+  Terminal.attached = false
+  expect main() == 1 and has_logged("can't use the terminal")
+}
+
+test "it says so if the file is missing" {
+  Env.arguments = ["lost.txt"]
+  expect main() == 1 and has_logged("no such file")
+}
+
+test "it says so if the file has no words" {
+  Fs.files["book.txt"] = copy " \n".bytes
+  expect main() == 1 and has_logged("no words")
+}
