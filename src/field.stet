@@ -12,3 +12,15 @@ pub const line_spacing = 2
 
 // Columns and rows count from the top left corner of the field.
 pub data Cell { column: Int, row: Int }
+
+pub type Margin = top | bottom | left | right
+
+// Returns where a glance from this cell lands, straight across or straight up or down.
+pub fn Cell.in_margin(self, margin: Margin) -> Cell {
+  match margin {
+    :top => Cell { ..self, row: 0 }
+    :bottom => Cell { ..self, row: rows - 1 }
+    :left => Cell { ..self, column: 1 }
+    :right => Cell { ..self, column: columns - 2 }
+  }
+}

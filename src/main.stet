@@ -7,6 +7,7 @@ import screen_io { ScreenIo }
 import terminal
 import extra/term_ui as ui
 import ./page { Page }
+import ./reading { Reading }
 import ./view
 
 // Read a page against the clock while a floater drifts after your gaze.
@@ -18,11 +19,11 @@ Options is cli.Cli { file as "FILE" }
 const time_to_stop = 5s
 
 // Takes over the terminal, runs the view until it ends, and then puts the terminal back.
-fn run_on_screen(edit shown: Page) -> ui.Ending {
+fn run_on_screen(edit reading: Reading) -> ui.Ending {
   options = ui.Options { uses_mouse: false, uses_alt: false }
   (ending, received) = terminal.full_screen(time_to_stop, screen => with ScreenIo = screen.io() {
-    ui.run(edit shown, options, (edit draft, edit provider) => with ui.View = edit provider {
-      view.show(draft)
+    ui.run(edit reading, options, (edit draft, edit provider) => with ui.View = edit provider {
+      view.show(edit draft)
     })
   })
 
@@ -34,10 +35,11 @@ fn run_on_screen(edit shown: Page) -> ui.Ending {
 fn main() -> u8 {
   options = cli.read<Options>("speck") catch e { return cli.report(e) }
   bytes = io.read(options.file.path()) catch e { return io.report(1, "speck: {e}") }
-  var shown =
+  first =
     Page.at(bytes.utf8_lossy(), 0) else return io.report(1, "speck: there are no words to read")
 
-  ending = run_on_screen(edit shown) catch e {
+  var reading = Reading.new(first)
+  ending = run_on_screen(edit reading) catch e {
     return io.report(1, "speck: can't use the terminal: {e}")
   }
 

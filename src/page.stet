@@ -1,12 +1,19 @@
 // Sets text as pages of words. A page is set only when it's needed, so a long file opens at once.
 import unicode
 import extra/tui
-import ./field
+import ./field { Cell }
 
 // A word takes `width` cells of its row, starting at `column`.
 pub data Word { text: Text, column: Int, row: Int, width: Width }
 
 pub type Width = Int where 1 <= it <= field.text_columns
+
+// This is where the eye rests to read the word.
+pub fn Word.middle(self) -> Cell { Cell { column: @column + (@width - 1) / 2, row: @row } }
+
+pub fn Word.has(self, cell: Cell) -> Bool {
+  cell.row == @row and @column <= cell.column < @column + @width
+}
 
 // `end` is the offset in the text just after the page's last word.
 pub data Page { words: List<Word>, end: Size } where words.size > 0
