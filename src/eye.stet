@@ -11,7 +11,7 @@ pub fn target(reading: Reading, move: Move) -> Cell {
   words = reading.page.words
   focused = words.find_where(word => word.has(gaze))
   landing = match (move, focused) {
-    (:glance(margin), _) => gaze.in_margin(margin)
+    (:glance(margin), _) => gaze.glanced_to(margin)
     // From the margin, the eye finds its place again by itself.
     (_, none) => reading.due_word()?.middle()
     (:forward, some(index)) => words.get(index + 1)?.middle()

@@ -15,8 +15,12 @@ pub data Cell { column: Int, row: Int }
 
 pub type Margin = top | bottom | left | right
 
+pub fn Cell.is_in_margin(self) -> Bool {
+  not (text_left <= @column < text_left + text_columns and first_line_row <= @row <= last_line_row)
+}
+
 // Returns where a glance from this cell lands, straight across or straight up or down.
-pub fn Cell.in_margin(self, margin: Margin) -> Cell {
+pub fn Cell.glanced_to(self, margin: Margin) -> Cell {
   match margin {
     :top => Cell { ..self, row: 0 }
     :bottom => Cell { ..self, row: rows - 1 }
