@@ -38,7 +38,7 @@ fn main() -> u8 {
   first =
     Page.at(bytes.utf8_lossy(), 0) else return io.report(1, "speck: there are no words to read")
 
-  var reading = Reading.new(first)
+  var reading = Reading.new(first, [:blot])
   ending = run_on_screen(edit reading) catch e {
     return io.report(1, "speck: can't use the terminal: {e}")
   }

@@ -1,62 +1,112 @@
 // Draws the field: dark ink on bright paper, since that's where floaters show.
+import unicode
 import extra/tui { Color, Frame, Style }
-import ./field
-import ./reading { Reading, ticks_to_read }
+import ./field { Cell }
+import ./reading { Reading, is_hidden, ticks_to_read }
+import ./speck { Speck }
 
 const paper: Color = :numbered(255)
 const ink: Color = :numbered(233)
-const faded_ink: Color = :numbered(245)
+const faded_ink: Color = :numbered(244)
 const highlight: Color = :numbered(222)
 const accent: Color = :numbered(166)
+const alarm: Color = :numbered(160)
+const success: Color = :numbered(28)
+
+// A speck has a haze around it, which shows it coming but hides nothing.
+table haze(distance: Int) -> Color {
+  1..=4   => :numbered(251)
+  5..=8   => :numbered(252)
+  9..=13  => :numbered(253)
+  14..=19 => :numbered(254)
+  else    => paper
+}
 
 pub fn page(reading: Reading) -> Frame {
-  var frame = blank_paper()
-  for index, word in reading.page.words {
-    frame.put(word.column, word.row, word.text, word_style(reading, index))
+  var frame = hazy_paper(reading.specks)
+  for index in 0..reading.page.words.size { draw_word(edit frame, reading, index) }
+  focused = reading.page.words.find_where(word => word.has(reading.gaze))
+  if focused is some(index) { draw_progress(edit frame, reading, index) }
+  draw_specks(edit frame, reading.specks)
+  if focused is none {
+    style = Style { color: ink, background: highlight, bold: true }
+    frame.put(reading.gaze.column - 1, reading.gaze.row, "(o)", style)
   }
 
-  focus(edit frame, reading)
   frame
 }
 
-fn blank_paper() -> Frame {
+fn hazy_paper(specks: [Speck]) -> Frame {
   var frame = Frame.new((field.columns, field.rows))
   for row in 0..field.rows {
-    frame.put(0, row, " ".repeat(field.columns), Style { background: paper })
+    for column in 0..field.columns {
+      frame.put(column, row, " ", Style { background: background(specks, Cell { column, row }) })
+    }
   }
 
   frame
 }
 
-// The word that's due is underlined and the focus is marked, so both show without color too.
-fn word_style(reading: Reading, index: Size) -> Style {
-  is_focused = reading.page.words[index].has(reading.gaze)
-  Style {
-    color: if index < reading.words_read { faded_ink } else { ink },
-    background: if is_focused { highlight } else { paper },
-    bold: index == reading.words_read,
-    underline: index == reading.words_read,
+fn background(specks: [Speck], cell: Cell) -> Color {
+  if distance_to_nearest(specks, cell) is some(distance) { haze(distance) } else { paper }
+}
+
+fn distance_to_nearest(specks: [Speck], cell: Cell) -> Int? {
+  specks.filter_map(speck => speck.distance_to(cell)).min()
+}
+
+// The word that's due is bold and underlined, so it shows without color too.
+fn draw_word(edit frame: Frame, reading: Reading, index: Size) {
+  word = reading.page.words[index]
+  is_due = index == reading.words_read
+  var cell = Cell { column: word.column, row: word.row }
+  for letter in unicode.graphemes(word.text) {
+    style = Style {
+      color: if index < reading.words_read { faded_ink } else { ink },
+      background: if word.has(reading.gaze) { highlight } else { background(reading.specks, cell) },
+      bold: is_due,
+      underline: is_due,
+    }
+
+    frame.put(cell.column, cell.row, letter, style)
+    cell.column += tui.display_width(letter)
   }
 }
 
-fn focus(edit frame: Frame, reading: Reading) {
-  style = Style { color: accent, background: paper, bold: true }
-  index = reading.page.words.find_where(word => word.has(reading.gaze))
-    else return frame.put(reading.gaze.column - 1, reading.gaze.row, "(o)", style)
-
+// A bar under the word in focus fills as the word is read, or says why it isn't being read.
+fn draw_progress(edit frame: Frame, reading: Reading, index: Size) {
   word = reading.page.words[index]
-  frame.put(word.column, word.row + 1, progress_bar(reading, index), style)
+  filled = word.width * reading.dwell / ticks_to_read(word)
+  for offset in 0..word.width {
+    (mark, color) = if index < reading.words_read {
+      ("━", success)
+    } else if index > reading.words_read {
+      ("×", alarm)
+    } else if is_hidden(word, reading.specks) {
+      ("~", alarm)
+    } else {
+      (if offset < filled { "━" } else { "·" }, accent)
+    }
+
+    cell = Cell { column: word.column + offset, row: word.row + 1 }
+    frame.put(cell.column, cell.row, mark, Style {
+      color,
+      background: background(reading.specks, cell),
+    })
+  }
 }
 
-// This goes under the word in focus, and fills as the word is read.
-fn progress_bar(reading: Reading, index: Size) -> Text {
-  word = reading.page.words[index]
-  if index > reading.words_read { return "×".repeat(word.width) }
-  filled = if index < reading.words_read {
-    word.width
-  } else {
-    word.width * reading.dwell / ticks_to_read(word)
+fn draw_specks(edit frame: Frame, specks: [Speck]) {
+  for row in 0..field.rows {
+    for column in 0..field.columns {
+      if distance_to_nearest(specks, Cell { column, row }) is some(distance) and distance <= 0 {
+        // It's darker toward the middle of each bead.
+        gray = u8(max(244 + distance / 3, 236))
+        frame.put(column, row, "▓", Style {
+          color: :numbered(gray),
+          background: :numbered(gray + 2),
+        })
+      }
+    }
   }
-
-  "━".repeat(filled) + "·".repeat(word.width - filled)
 }

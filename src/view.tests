@@ -4,7 +4,7 @@ import ./page { Page }
 type Player { reading: Reading, session: ui.Session }
 
 fn Player.new(text: Str) -> Player {
-  reading = Reading.new(Page.at(text, 0) else panic("there are words"))
+  reading = Reading.new(Page.at(text, 0) else panic("there are words"), [:blot])
   var player = Player { reading, session: ui.Session.new((80, 24)) }
   _ = player.screen()
   player
