@@ -22,6 +22,8 @@ pub type Reading {
     <= @ticks
 
 pub fn Reading.new(take page: Page, kinds: [Kind]) -> Reading {
+  claim result.page == page and result.words_read == 0 and result.ticks == 0
+
   gaze = page.words[0].middle()
   Reading { page, gaze, specks: kinds.map(kind => Speck.new(kind)) }
 }

@@ -1,0 +1,68 @@
+// A sitting with one text: which page is open, and how the earlier ones went.
+import ./eye { Move }
+import ./page { Page }
+import ./reading { Reading }
+import ./score { Score }
+import ./speck { Kind }
+
+// The clock runs, and the words can be seen, only while `playing`.
+pub type Phase = ready | playing | scored
+
+// `earlier` adds up the pages that were finished before this one.
+pub type Game {
+  text: Frozen<Text>,
+  pub readonly page_number: Int,
+  pub readonly reading: Reading,
+  pub readonly next_page: Page?,
+  pub readonly phase: Phase = :ready,
+  earlier: Score = Score {},
+}
+  // A page gets its score when all of it has been read, and no sooner.
+  claim (@phase == :scored) == @reading.is_finished()
+
+// Returns none if the text has no words.
+pub fn Game.new(take text: Text) -> Game? {
+  first = try Page.at(text, 0)
+  open(Frozen.of(text), 1, first, Score {})
+}
+
+fn open(take text: Frozen<Text>, page_number: Int, take page: Page, earlier: Score) -> Game {
+  next_page = Page.at(text.value, page.end)
+  reading = Reading.new(page, Kind.all.first_items(page_number))
+  Game { text, page_number, reading, next_page, earlier }
+}
+
+pub fn Game.start(edit self) {
+  if @phase == :ready { @phase = :playing }
+}
+
+pub fn Game.move_eye(edit self, move: Move) {
+  if @phase == :playing { @reading.look_at(eye.target(@reading, move)) }
+}
+
+pub fn Game.tick(edit self) {
+  claim if old @phase != :playing { @reading == old @reading }
+
+  if @phase != :playing { return }
+  @reading.tick()
+  if @reading.is_finished() { @phase = :scored }
+}
+
+pub fn Game.turn_page(edit self) {
+  // A page can't be left unfinished.
+  claim if not (old @reading).is_finished() {
+    @page_number == old @page_number and @reading == old @reading
+  }
+
+  if @phase == :scored and @next_page is some(page) {
+    self = open(@text, @page_number + 1, page, @total())
+  }
+}
+
+// This try is forgotten, so a page counts in the total only once.
+pub fn Game.restart_page(edit self) { self = open(@text, @page_number, @reading.page, @earlier) }
+
+// Adds up the pages that have been finished.
+pub fn Game.total(self) -> Score {
+  if @phase == :scored { @earlier.plus(Score.of(@reading)) } else { @earlier }
+}
