@@ -6,8 +6,8 @@ import io
 import screen_io { ScreenIo }
 import terminal
 import extra/term_ui as ui
-import ./page { Page }
-import ./reading { Reading }
+import ./game { Game }
+import ./stage
 import ./view
 
 // Read a page against the clock while a floater drifts after your gaze.
@@ -19,10 +19,10 @@ Options is cli.Cli { file as "FILE" }
 const time_to_stop = 5s
 
 // Takes over the terminal, runs the view until it ends, and then puts the terminal back.
-fn run_on_screen(edit reading: Reading) -> ui.Ending {
+fn run_on_screen(edit game: Game) -> ui.Ending {
   options = ui.Options { uses_mouse: false, uses_alt: false }
   (ending, received) = terminal.full_screen(time_to_stop, screen => with ScreenIo = screen.io() {
-    ui.run(edit reading, options, (edit draft, edit provider) => with ui.View = edit provider {
+    ui.run(edit game, options, (edit draft, edit provider) => with ui.View = edit provider {
       view.show(edit draft)
     })
   })
@@ -35,14 +35,14 @@ fn run_on_screen(edit reading: Reading) -> ui.Ending {
 fn main() -> u8 {
   options = cli.read<Options>("speck") catch e { return cli.report(e) }
   bytes = io.read(options.file.path()) catch e { return io.report(1, "speck: {e}") }
-  first =
-    Page.at(bytes.utf8_lossy(), 0) else return io.report(1, "speck: there are no words to read")
+  var game =
+    Game.new(bytes.utf8_lossy()) else return io.report(1, "speck: there are no words to read")
 
-  var reading = Reading.new(first, [:blot])
-  ending = run_on_screen(edit reading) catch e {
+  ending = run_on_screen(edit game) catch e {
     return io.report(1, "speck: can't use the terminal: {e}")
   }
 
+  if stage.summary(game.total()) is some(summary) { Console.print("You read {summary}.") }
   match ending {
     :quit => 0
     :interrupted => 130  // as a shell reports Ctrl-C

@@ -19,11 +19,13 @@ with Env = FakeEnv { vars: Map(), arguments: ["book.txt"] },
 
 fn has_logged(text: Str) -> Bool { Log.lines.any(line => line.contains(text)) }
 
-test "the file is shown, q quits, and the terminal is put back" {
+test "the file is read, q quits with the speed, and the terminal is put back" {
   run_as_written()  // If the q were lost, the program would rightly keep running.
-  Stdin.after(1s, "q")
+  Stdin.after(1s, " ")
+  Stdin.after(2s, "q")
   expect main() == 0 and Terminal.mode is :normal
   expect Stdout.out.contains("Ishmael")
+  expect Stdout.out.ends_with("You read 1 word in 0:00.2, at 214 a minute.\n")
 }
 
 test "Ctrl-C isn't a success" {

@@ -36,6 +36,27 @@ pub fn page(reading: Reading) -> Frame {
   frame
 }
 
+pub type Line = title(Text) | plain(Text) | prompt(Text) | blank
+
+// A card takes the place of the page. The specks float behind it.
+pub fn card(specks: [Speck], lines: [Line]) -> Frame {
+  var frame = hazy_paper(specks)
+  draw_specks(edit frame, specks)
+  top = (field.rows - lines.size + 1) / 2
+  for index, line in lines {
+    (text, style) = match line {
+      :title(title) => (title[..], Style { color: ink, background: highlight, bold: true })
+      :plain(plain) => (plain[..], Style { color: ink, background: paper })
+      :prompt(prompt) => (prompt[..], Style { color: accent, background: paper, bold: true })
+      :blank => continue
+    }
+
+    frame.put((field.columns - tui.display_width(text)) / 2 - 1, top + index, " {text} ", style)
+  }
+
+  frame
+}
+
 fn hazy_paper(specks: [Speck]) -> Frame {
   var frame = Frame.new((field.columns, field.rows))
   for row in 0..field.rows {

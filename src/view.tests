@@ -1,17 +1,22 @@
 // A Session runs the view with no terminal.
-import ./page { Page }
 
-type Player { reading: Reading, session: ui.Session }
+type Player { game: Game, session: ui.Session }
 
 fn Player.new(text: Str) -> Player {
-  reading = Reading.new(Page.at(text, 0) else panic("there are words"), [:blot])
-  var player = Player { reading, session: ui.Session.new((80, 24)) }
+  game = Game.new(text) else panic("there are words")
+  var player = Player { game, session: ui.Session.new((stage.columns, stage.rows)) }
   _ = player.screen()
   player
 }
 
+fn Player.started(text: Str) -> Player {
+  var player = Player.new(text)
+  player.press(" ")
+  player
+}
+
 fn Player.screen(edit self) -> Text {
-  @session.render((edit provider) => with ui.View = edit provider { show(edit @reading) }).text()
+  @session.render((edit provider) => with ui.View = edit provider { show(edit @game) }).text()
 }
 
 fn Player.press(edit self, keys: Str) {
@@ -27,23 +32,67 @@ fn Player.wait(edit self, ticks: Int) {
 }
 
 test "the bar under the word in focus fills as it's read" {
-  var player = Player.new("floater in sight")
+  var player = Player.started("floater in sight")
   expect player.screen().contains("floater in sight")
   player.wait(3)
   expect player.screen().contains("━━━····")
   player.wait(4)
-  expect player.screen().contains("━━━━━━━") and player.reading.words_read == 1
+  expect player.screen().contains("━━━━━━━") and player.game.reading.words_read == 1
 }
 
 test "a word that isn't due yet is crossed" {
-  var player = Player.new("floater in sight")
+  var player = Player.started("floater in sight")
   player.press(each("  ", "\x1b[C\x1b[C"))
   expect player.screen().contains("×××××")
 }
 
 test "W, A, S and D put the focus in the margins" {
   (key, column, row) = each(("w", 11, 0), ("a", 1, 3), ("S", 11, 18), ("d", 70, 3))
-  var player = Player.new("one")
+  var player = Player.started("one")
   player.press(key)
-  expect player.screen().lines()[row][column - 1..column + 2] == "(o)"
+  expect player.screen().lines()[row + 1].char_list()[column] == 'o'
+}
+
+test "the words stay out of sight until the clock starts" {
+  var player = Player.new("secret")
+  player.wait(10)
+  expect not player.screen().contains("secret") and player.screen().contains("0:00.0")
+  player.press(each(" ", "\r"))
+  expect player.screen().contains("secret")
+}
+
+// Presses Space after each word, and never glances. Returns the milliseconds that it took.
+fn Player.read_words(edit self, count: Int) -> Int {
+  var ms = 0
+  for _ in 0..count {
+    before = @game.reading.words_read
+    while @game.reading.words_read == before {
+      @wait(1)
+      ms += 40
+    }
+
+    @press(" ")
+  }
+
+  ms
+}
+
+test "a page ends with its speed, and Enter turns to one with another speck" {
+  var player = Player.started("a\n\n".repeat(8))
+  first_ms = player.read_words(7)
+  player.wait(10)
+  expect player.screen().contains(" {7 * 60_000 / first_ms} words a minute")
+  expect player.screen().contains("7 words in 0:0{first_ms / 1000}.{first_ms / 100 % 10}")
+  expect not player.screen().contains("In all")
+
+  player.press("\r")
+  expect player.screen().contains("Page 2") and player.screen().contains("A thread has come loose")
+  player.press(" ")
+  total_ms = first_ms + player.read_words(1)
+  expect player.screen().contains("In all, 8 words")
+  expect player.screen().contains("at {8 * 60_000 / total_ms} a minute")
+  expect player.screen().contains("The end")
+
+  player.press("r")
+  expect player.game.page_number == 2 and player.screen().contains("0 of 1 word")
 }

@@ -30,7 +30,9 @@ fn main() {
   :started(child) = exec.start("{program} book.txt", options) else panic("it didn't start")
   terminal = Exec.stream(child, :input) else panic("it has no terminal")
   var screen = tui.Pane.new(80, 24, 0)
-  wait_for(terminal, edit screen, "Call me Ishmael.")
+  wait_for(terminal, edit screen, "Press Space")
+  terminal.add(" ".bytes)
+  wait_for(terminal, edit screen, "1 of 3 words")
   terminal.add("q".bytes)
 
   // Read to the end, since it can't end while the terminal's buffer is full.
