@@ -6,7 +6,7 @@ import ./score { Score }
 import ./speck { Kind }
 
 // The clock runs, and the words can be seen, only while `playing`.
-pub type Phase = ready | playing | scored
+pub type Phase = ready | playing | paused | scored
 
 // `earlier` adds up the pages that were finished before this one.
 pub type Game {
@@ -32,11 +32,22 @@ fn open(take text: Frozen<Text>, page_number: Int, take page: Page, earlier: Sco
   Game { text, page_number, reading, next_page, earlier }
 }
 
+// Starts the page, or goes on with it after a pause.
 pub fn Game.start(edit self) {
-  if @phase == :ready { @phase = :playing }
+  claim @reading == old @reading
+
+  if @phase is :ready | :paused { @phase = :playing }
+}
+
+pub fn Game.pause(edit self) {
+  claim @reading == old @reading
+
+  if @phase == :playing { @phase = :paused }
 }
 
 pub fn Game.move_eye(edit self, move: Move) {
+  claim if old @phase != :playing { @reading == old @reading }
+
   if @phase == :playing { @reading.look_at(eye.target(@reading, move)) }
 }
 

@@ -8,7 +8,7 @@ import terminal
 import extra/term_ui as ui
 import ./game { Game }
 import ./stage
-import ./view
+import ./view { App }
 
 // Read a page against the clock while a floater drifts after your gaze.
 data Options { file: cli.File }
@@ -19,10 +19,10 @@ Options is cli.Cli { file as "FILE" }
 const time_to_stop = 5s
 
 // Takes over the terminal, runs the view until it ends, and then puts the terminal back.
-fn run_on_screen(edit game: Game) -> ui.Ending {
+fn run_on_screen(edit app: App) -> ui.Ending {
   options = ui.Options { uses_mouse: false, uses_alt: false }
   (ending, received) = terminal.full_screen(time_to_stop, screen => with ScreenIo = screen.io() {
-    ui.run(edit game, options, (edit draft, edit provider) => with ui.View = edit provider {
+    ui.run(edit app, options, (edit draft, edit provider) => with ui.View = edit provider {
       view.show(edit draft)
     })
   })
@@ -35,14 +35,14 @@ fn run_on_screen(edit game: Game) -> ui.Ending {
 fn main() -> u8 {
   options = cli.read<Options>("speck") catch e { return cli.report(e) }
   bytes = io.read(options.file.path()) catch e { return io.report(1, "speck: {e}") }
-  var game =
-    Game.new(bytes.utf8_lossy()) else return io.report(1, "speck: there are no words to read")
+  game = Game.new(bytes.utf8_lossy()) else return io.report(1, "speck: there are no words to read")
 
-  ending = run_on_screen(edit game) catch e {
+  var app = App.new(game)
+  ending = run_on_screen(edit app) catch e {
     return io.report(1, "speck: can't use the terminal: {e}")
   }
 
-  if stage.summary(game.total()) is some(summary) { Console.print("You read {summary}.") }
+  if stage.summary(app.game.total()) is some(summary) { Console.print("You read {summary}.") }
   match ending {
     :quit => 0
     :interrupted => 130  // as a shell reports Ctrl-C

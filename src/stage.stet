@@ -15,6 +15,7 @@ pub fn draw(game: Game) -> Frame {
   middle = match game.phase {
     :ready => paint.card(specks, if game.page_number == 1 { instructions() } else { next_up(game) })
     :playing => paint.page(game.reading)
+    :paused => paint.card(specks, [:title("Paused"), :blank, :prompt("Press Space to go on")])
     :scored => paint.card(specks, results(game))
   }
 
@@ -40,7 +41,8 @@ fn draw_status(edit frame: Frame, game: Game) {
 fn key_help(game: Game) -> Str {
   match game.phase {
     :ready => "Space start   Q quit"
-    :playing => "Space next word   Arrows move   W A S D glance   Q quit"
+    :playing => "Space next word   Arrows move   W A S D glance   Esc pause"
+    :paused => "Space go on   R start this page again   Q quit"
     :scored if game.next_page is none => "R read this page again   Q quit"
     :scored => "Enter next page   R read this page again   Q quit"
   }

@@ -1,10 +1,10 @@
 // A Session runs the view with no terminal.
 
-type Player { game: Game, session: ui.Session }
+type Player { app: App, session: ui.Session }
 
 fn Player.new(text: Str) -> Player {
   game = Game.new(text) else panic("there are words")
-  var player = Player { game, session: ui.Session.new((stage.columns, stage.rows)) }
+  var player = Player { app: App.new(game), session: ui.Session.new((stage.columns, stage.rows)) }
   _ = player.screen()
   player
 }
@@ -16,7 +16,7 @@ fn Player.started(text: Str) -> Player {
 }
 
 fn Player.screen(edit self) -> Text {
-  @session.render((edit provider) => with ui.View = edit provider { show(edit @game) }).text()
+  @session.render((edit provider) => with ui.View = edit provider { show(edit @app) }).text()
 }
 
 fn Player.press(edit self, keys: Str) {
@@ -37,7 +37,7 @@ test "the bar under the word in focus fills as it's read" {
   player.wait(3)
   expect player.screen().contains("━━━····")
   player.wait(4)
-  expect player.screen().contains("━━━━━━━") and player.game.reading.words_read == 1
+  expect player.screen().contains("━━━━━━━") and player.app.game.reading.words_read == 1
 }
 
 test "a word that isn't due yet is crossed" {
@@ -65,8 +65,8 @@ test "the words stay out of sight until the clock starts" {
 fn Player.read_words(edit self, count: Int) -> Int {
   var ms = 0
   for _ in 0..count {
-    before = @game.reading.words_read
-    while @game.reading.words_read == before {
+    before = @app.game.reading.words_read
+    while @app.game.reading.words_read == before {
       @wait(1)
       ms += 40
     }
@@ -94,5 +94,84 @@ test "a page ends with its speed, and Enter turns to one with another speck" {
   expect player.screen().contains("The end")
 
   player.press("r")
-  expect player.game.page_number == 2 and player.screen().contains("0 of 1 word")
+  expect player.app.game.page_number == 2 and player.screen().contains("0 of 1 word")
+}
+
+test "a pause hides the words and stops everything" {
+  var player = Player.started("secret words")
+  player.press(" ")
+  player.wait(2)
+  before = player.screen()
+  player.press(each("\x1b", "p", "q"))
+  player.press("w")
+  player.wait(20)
+  expect not player.screen().contains("secret") and not player.session.has_quit()
+  player.press(" ")
+  expect player.screen() == before
+}
+
+test "Q quits at the second press" {
+  var player = Player.started("secret words")
+  player.press("qq")
+  expect player.session.has_quit()
+}
+
+// Returns the screen's row and column of some text, or none if it isn't shown.
+fn Player.place_of(edit self, text: Str) -> (Int, Int)? {
+  screen = @screen()
+  for row, line in screen.lines() {
+    if line.cut_text(text) is (before, some(_)) { return (row, before.char_count()) }
+  }
+
+  none
+}
+
+test "no resize shifts the text, and the clock stops if it doesn't fit" (columns: u8, rows: u8) {
+  var player = Player.new("anchor chain")
+  player.session.resize((80, 25))
+  _ = player.screen()
+  player.press(" ")
+  expect player.place_of("anchor") == (6, 14)
+
+  player.session.resize((Int(columns), Int(rows)))
+  fits = columns >= 76 and rows >= 23
+  expect player.place_of("anchor") == if fits { (6, 14) } else { none }
+  player.press(" ")
+  player.wait(1)
+  expect player.app.game.reading.ticks == if fits { 1 } else { 0 }
+
+  player.session.resize((100, 40))
+  player.press(" ")
+  expect player.place_of("anchor") == (6, 14)
+}
+
+test "restarting a page centers it in a window that has shrunk" {
+  var player = Player.new("anchor chain")
+  player.session.resize((120, 40))
+  _ = player.screen()
+  player.press(" ")
+  player.session.resize((72, 21))
+  expect player.screen().contains("Enlarge the window to 96 by 30.")
+  player.press("r")
+  player.press(" ")
+  expect player.place_of("anchor") == (4, 10)
+}
+
+table Press | keys: Str {
+  space     | " "
+  enter     | "\r"
+  back      | "\x1b[D"
+  down      | "\x1b[B"
+  glance    | "d"
+  pause     | "p"
+  restart   | "r"
+}
+
+test "no keys break a game" (presses: List<(Press, Bool)>) {
+  var player = Player.started("{"a".repeat(52)} ".repeat(7) + "a b")
+  for (press, waits) in presses.first_items(30) {
+    player.press(press.keys)
+    if waits { player.wait(1) }
+    expect player.screen().lines().size == stage.rows
+  }
 }
