@@ -11,7 +11,7 @@ pub type Phase = ready | playing | paused | scored
 // `earlier` adds up the pages that were finished before this one.
 pub type Game {
   text: Frozen<Text>,
-  pub readonly page_number: Int,
+  pub readonly page_number: PageNumber,
   pub readonly reading: Reading,
   pub readonly next_page: Page?,
   pub readonly phase: Phase = :ready,
@@ -20,13 +20,18 @@ pub type Game {
   // A page gets its score when all of it has been read, and no sooner.
   claim (@phase == :scored) == @reading.is_finished()
 
-// Returns none if the text has no words.
-pub fn Game.new(take text: Text) -> Game? {
-  first = try Page.at(text, 0)
-  open(Frozen.of(text), 1, first, Score {})
+pub type PageNumber = Int where it >= 1, "must be 1 or more"
+
+// The text has only this many pages, which is 0 if it has no words.
+pub data TooShort { pages: Size }
+
+pub fn Game.new(take text: Text, page_number: PageNumber = 1) -> Game {
+  var page = Page.at(text, 0) else fail TooShort { pages: 0 }
+  for pages in 1..page_number { page = Page.at(text, page.end) else fail TooShort { pages } }
+  open(Frozen.of(text), page_number, page, Score {})
 }
 
-fn open(take text: Frozen<Text>, page_number: Int, take page: Page, earlier: Score) -> Game {
+fn open(take text: Frozen<Text>, page_number: PageNumber, take page: Page, earlier: Score) -> Game {
   next_page = Page.at(text.value, page.end)
   reading = Reading.new(page, Kind.all.first_items(page_number))
   Game { text, page_number, reading, next_page, earlier }

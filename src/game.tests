@@ -1,7 +1,5 @@
 // Each page has seven words.
-fn game_of(pages: Int) -> Game {
-  Game.new("word\n\n".repeat(7 * pages)) else panic("there are words")
-}
+fn game_of(pages: Int) -> Game { Game.new("word\n\n".repeat(7 * pages)) }
 
 fn Game.read_page(edit self) {
   @start()
@@ -11,7 +9,14 @@ fn Game.read_page(edit self) {
   }
 }
 
-expect Game.new(" \n") is none
+expect Game.new(" \n") fails TooShort { pages: 0 }
+
+test "a game can begin at any page that the text has" {
+  text = "word\n\n".repeat(14) + "last"
+  game = Game.new(text, 3)
+  expect game.reading.page.words[0].text == "last" and game.reading.specks.size == 3
+  expect Game.new(text, each(4, Int.max_value())) fails TooShort { pages: 3 }
+}
 
 test "nothing moves until the page is started" {
   var game = game_of(1)

@@ -1,19 +1,26 @@
-// speck FILE
+// speck [FILE] [--page N]
 //
 // A reading game for the terminal, played against a floater in your eye.
 import cli
+import error
 import io
 import screen_io { ScreenIo }
 import terminal
 import extra/term_ui as ui
-import ./game { Game }
+import ./game { Game, PageNumber }
 import ./stage
+import ./text_file
 import ./view { App }
 
 // Read a page against the clock while a floater drifts after your gaze.
-data Options { file: cli.File }
+data Options {
+  file: cli.File?,       // any text file, in place of the essay that's built in
+  page: PageNumber = 1,  // the page to begin at
+}
 
-Options is cli.Cli { file as "FILE" }
+Options is cli.Cli { file as "FILE", page as "-p --page N" }
+
+const sample: [u8] = embed "sample.txt"
 
 // How long the program has to finish after a signal such as SIGTERM.
 const time_to_stop = 5s
@@ -32,12 +39,18 @@ fn run_on_screen(edit app: App) -> ui.Ending {
   ending
 }
 
+fn open_game(options: Options) -> Game {
+  bytes = if options.file is some(file) { io.read(file.path()) } else { copy sample }
+  text = text_file.decode(bytes) else fail error.other("that isn't a text file")
+  Game.new(text, options.page) catch short {
+    if short.pages == 0 { fail error.other("there are no words to read") }
+    fail error.other("the text ends on page {short.pages}")
+  }
+}
+
 fn main() -> u8 {
   options = cli.read<Options>("speck") catch e { return cli.report(e) }
-  bytes = io.read(options.file.path()) catch e { return io.report(1, "speck: {e}") }
-  game = Game.new(bytes.utf8_lossy()) else return io.report(1, "speck: there are no words to read")
-
-  var app = App.new(game)
+  var app = App.new(open_game(options) catch e { return io.report(1, "speck: {e}") })
   ending = run_on_screen(edit app) catch e {
     return io.report(1, "speck: can't use the terminal: {e}")
   }

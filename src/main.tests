@@ -55,3 +55,23 @@ test "it says so if the file has no words" {
   Fs.files["book.txt"] = copy " \n".bytes
   expect main() == 1 and has_logged("no words")
 }
+
+test "it says so if the file isn't text" {
+  Fs.files["book.txt"] = [0x89, 'P', 'N', 'G', 0]
+  expect main() == 1 and has_logged("isn't a text file")
+}
+
+test "a page that doesn't exist is refused" {
+  (page, code, message) = each(("2", 1, "the text ends on page 1"), ("0", 2, "must be 1 or more"))
+  Env.arguments = ["book.txt", "--page", page]
+  expect main() == code and has_logged(message)
+}
+
+test "with no file there's an essay, which has a page for each speck" {
+  run_as_written()
+  Env.arguments = ["--page", "6"]
+  Stdin.after(1s, " ")
+  Stdin.after(2s, "qq")
+  expect main() == 0 and Stdout.out.contains("Page 6")
+  expect not Stdout.out.contains("You read")
+}

@@ -13,7 +13,8 @@ pub const rows = field.rows + 2
 pub fn draw(game: Game) -> Frame {
   specks = game.reading.specks
   middle = match game.phase {
-    :ready => paint.card(specks, if game.page_number == 1 { instructions() } else { next_up(game) })
+    :ready =>
+      paint.card(specks, if game.total().words == 0 { instructions() } else { next_up(game) })
     :playing => paint.page(game.reading)
     :paused => paint.card(specks, [:title("Paused"), :blank, :prompt("Press Space to go on")])
     :scored => paint.card(specks, results(game))

@@ -3,7 +3,7 @@
 type Player { app: App, session: ui.Session }
 
 fn Player.new(text: Str) -> Player {
-  game = Game.new(text) else panic("there are words")
+  game = Game.new(text)
   var player = Player { app: App.new(game), session: ui.Session.new((stage.columns, stage.rows)) }
   _ = player.screen()
   player
