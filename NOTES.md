@@ -14,3 +14,15 @@
 5. What I see is what counts: a word is held up just when a speck on the screen hides some of it.
 6. I get every word of my file once, in its order, and I can always finish the page.
 7. My reading speed is the words that I read over the time on the clock.
+
+## Other rules
+- A tick is 40 ms. A word needs 3 ticks, and one more for every two columns of its width, rounded up.
+- The clock counts ticks, so if the terminal falls behind, the clock slows down with the game.
+- Page N has N specks, up to six. They start each page at rest in the top margin, and nothing is random.
+- The haze around a speck hides nothing.
+- A page has seven lines of 52 columns in any window. Text is refilled, and a blank line starts a new line.
+- A word is whatever lies between spaces, control characters or invisible characters. One that's wider than a line is cut into several.
+- A file is read as UTF-8, or as UTF-16 if it has that byte-order mark. Bytes that can't be decoded show as �. A file that has a NUL or no words is refused with exit code 1, and so is a `--page` past its end.
+- The words are hidden whenever the clock is stopped.
+- The page is centered until its clock starts, and then stays put. If the window shrinks past it, the game pauses until it's enlarged or the page is restarted.
+- Reading a page again replaces its score. The total, which is printed on leaving, has only the finished pages.
