@@ -51,12 +51,16 @@ pub fn Game.pause(edit self) {
 }
 
 pub fn Game.move_eye(edit self, move: Move) {
+  claim @reading.page == old @reading.page and @reading.words_read == old @reading.words_read
   claim if old @phase != :playing { @reading == old @reading }
 
   if @phase == :playing { @reading.look_at(eye.target(@reading, move)) }
 }
 
 pub fn Game.tick(edit self) {
+  claim @reading.page == old @reading.page
+  claim old @reading.words_read <= @reading.words_read <= old @reading.words_read + 1
+  claim if old @phase == :playing { @reading.ticks == old @reading.ticks + 1 }
   claim if old @phase != :playing { @reading == old @reading }
 
   if @phase != :playing { return }
