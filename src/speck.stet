@@ -45,6 +45,9 @@ pub type Speck {
 }
 
 pub fn Speck.new(kind: Kind) -> Speck {
+  // It starts at rest in the top margin.
+  claim result.kind == kind and result.position.y == 0 and result.velocity == Point { x: 0, y: 0 }
+
   Speck {
     kind,
     position: center(Cell { column: kind.start, row: 0 }),
@@ -58,6 +61,10 @@ pub fn Speck.drifted(self) -> Speck {
   claim result.position.x == @position.x + @velocity.x
   claim result.position.y == @position.y + @velocity.y + @kind.sink and @kind.sink > 0
 
+  // Its own drag takes the same share of its speed, whichever way it's going.
+  claim result.velocity.x == after_drag(@velocity.x, @kind.drag)
+  claim result.velocity.y == after_drag(@velocity.y, @kind.drag)
+
   // Left alone, a speck never speeds up or turns around.
   claim is_slowed(@velocity.x, result.velocity.x) and is_slowed(@velocity.y, result.velocity.y)
 
@@ -67,6 +74,12 @@ pub fn Speck.drifted(self) -> Speck {
     position: Point { x: @position.x + @velocity.x, y: @position.y + @velocity.y + @kind.sink },
     velocity: Point { x: @velocity.x * kept / 100, y: @velocity.y * kept / 100 },
   }
+}
+
+// The speed that's lost is rounded up, so a speck does come to rest.
+spec fn after_drag(velocity: Int, drag: Int) -> Int {
+  lost = (velocity.abs() * drag + 99) / 100
+  if velocity > 0 { velocity - lost } else { velocity + lost }
 }
 
 spec fn is_slowed(before: Int, after: Int) -> Bool {
@@ -98,6 +111,14 @@ pub fn Speck.tugged(self, from: Cell, to: Cell) -> Speck {
   claim result.kind == @kind and result.position == @position
   claim if from == to { result == self }
 
+  // Along the way that the eye mostly went, the push is after the eye. And no push is out of
+  // proportion to the movement, however far away the speck is.
+  spec across = (to.column - from.column) * cell_width
+  spec down = (to.row - from.row) * cell_height
+  spec length = max(across.abs(), down.abs())
+  claim is_fair_push(result.velocity.x - @velocity.x, across, length, @kind.drag)
+  claim is_fair_push(result.velocity.y - @velocity.y, down, length, @kind.drag)
+
   (start, end) = (center(from), center(to))
   movement = Point { x: end.x - start.x, y: end.y - start.y }
   follow = @kind.follow + if to.is_in_margin() { glance_fling } else { 0 }
@@ -115,6 +136,13 @@ pub fn Speck.tugged(self, from: Cell, to: Cell) -> Speck {
   }
 
   Speck { ..self, velocity }
+}
+
+// `push` and `movement` are along one axis, and `length` is the movement along its longer one.
+// Drag lets a push carry a speck `push * 100 / drag`, which is at most 2.25 times that length.
+spec fn is_fair_push(push: Int, movement: Int, length: Int, drag: Int) -> Bool {
+  push.abs() * 100 * 100 <= length * drag * 225
+    and if movement.abs() == length { push.sign() == movement.sign() }
 }
 
 fn pull_toward(offset: Int, reach: Int) -> Int { (offset * pull / 100).clamp(-reach, reach) }

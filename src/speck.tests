@@ -24,6 +24,30 @@ test "a speck lags behind the eye, and then overshoots it" {
   expect speck.after(20).position.x > center(next).x
 }
 
+// Returns the blot's velocity after the eye moves from `word` to `to`. The blot is at rest, this
+// many columns and rows from its home beside `to`.
+fn push(to: Cell, columns: Int = 0, rows: Int = 0) -> (Int, Int) {
+  place = Cell { column: to.column + 1 + columns, row: to.row + rows }
+  velocity = resting_on(place, :blot).tugged(word, to).velocity
+  (velocity.x, velocity.y)
+}
+
+test "a push is as hard across as down, and harder for a glance" {
+  // Four columns are as long as two rows. The blot follows by 115%, with a drag of 13%.
+  expect push(Cell { column: 34, row: 9 }) == (598, 0)
+  expect push(Cell { column: 30, row: 7 }) == (0, -598)
+
+  // A glance adds 25%.
+  expect push(word.glanced_to(:left)) == (-5278, 0)
+  expect push(word.glanced_to(:bottom)) == (0, 3276)
+}
+
+test "a push draws a speck 60% of the way home, but no more than 80% of the movement" {
+  next = Cell { column: 34, row: 9 }
+  expect push(next, columns: -2, rows: 1) == (598 + 156, -156)
+  expect push(next, columns: 40, rows: -20) == (598 - 416, 416)
+}
+
 test "drag brings a speck to rest, and then it only sinks" {
   kind = each(Kind.all)
   settled =
