@@ -1,7 +1,7 @@
 // A sitting with one text: which page is open, and how the earlier ones went.
 import ./eye { Move }
 import ./page { Page }
-import ./reading { Reading }
+import ./reading { Reading, is_one_look, is_one_tick }
 import ./score { Score }
 import ./speck { Kind }
 
@@ -19,6 +19,8 @@ pub type Game {
 }
   // A page gets its score when all of it has been read, and no sooner.
   claim (@phase == :scored) == @reading.is_finished()
+  // Only a tick or an eye movement changes the page that's being read.
+  claim every method except [tick, move_eye, turn_page, restart_page] { @reading == old @reading }
 
 pub type PageNumber = Int where it >= 1, "must be 1 or more"
 
@@ -39,29 +41,34 @@ fn open(take text: Frozen<Text>, page_number: PageNumber, take page: Page, earli
 
 // Starts the page, or goes on with it after a pause.
 pub fn Game.start(edit self) {
-  claim @reading == old @reading
+  claim @phase == if old @phase == :scored { :scored } else { :playing }
 
   if @phase is :ready | :paused { @phase = :playing }
 }
 
 pub fn Game.pause(edit self) {
-  claim @reading == old @reading
+  claim @phase == if old @phase == :playing { :paused } else { old @phase }
 
   if @phase == :playing { @phase = :paused }
 }
 
 pub fn Game.move_eye(edit self, move: Move) {
-  claim @reading.page == old @reading.page and @reading.words_read == old @reading.words_read
-  claim if old @phase != :playing { @reading == old @reading }
+  claim @phase == old @phase
+  claim if old @phase == :playing {
+    is_one_look(old @reading, @reading, eye.target(old @reading, move))
+  } else {
+    @reading == old @reading
+  }
 
   if @phase == :playing { @reading.look_at(eye.target(@reading, move)) }
 }
 
 pub fn Game.tick(edit self) {
-  claim @reading.page == old @reading.page
-  claim old @reading.words_read <= @reading.words_read <= old @reading.words_read + 1
-  claim if old @phase == :playing { @reading.ticks == old @reading.ticks + 1 }
-  claim if old @phase != :playing { @reading == old @reading }
+  claim if old @phase == :playing {
+    is_one_tick(old @reading, @reading) and @phase is :playing | :scored
+  } else {
+    self == old self
+  }
 
   if @phase != :playing { return }
   @reading.tick()

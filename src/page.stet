@@ -12,6 +12,8 @@ pub type Width = Int where 1 <= it <= field.text_columns
 pub fn Word.middle(self) -> Cell { Cell { column: @column + (@width - 1) / 2, row: @row } }
 
 pub fn Word.has(self, cell: Cell) -> Bool {
+  claim result == (cell.row == @row and 0 <= cell.column - @column <= @width - 1)
+
   cell.row == @row and @column <= cell.column < @column + @width
 }
 

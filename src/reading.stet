@@ -29,9 +29,18 @@ pub fn Reading.new(take page: Page, kinds: [Kind]) -> Reading {
 }
 
 // Longer words take longer to read.
-pub fn ticks_to_read(word: Word) -> Int { 3 + (word.width + 1) / 2 }
+pub fn ticks_to_read(word: Word) -> Int {
+  // It's 3, and one more for every two columns, rounded up.
+  claim word.width <= 2 * (result - 3) <= word.width + 1
 
-pub fn Reading.is_finished(self) -> Bool { @words_read == @page.words.size }
+  3 + (word.width + 1) / 2
+}
+
+pub fn Reading.is_finished(self) -> Bool {
+  claim result == (@due_word() is none)
+
+  @words_read == @page.words.size
+}
 
 // Returns the only word that can count next, or none if the page is finished.
 pub fn Reading.due_word(self) -> read Word? { @page.words.get(@words_read) }
@@ -52,34 +61,52 @@ spec fn is_in_sight(word: Word, specks: [Speck]) -> Bool {
   }
 }
 
+// All that an eye movement does. It never reads a word, takes one back or shifts the text.
+pub spec fn is_one_look(before: Reading, after: Reading, target: Cell) -> Bool {
+  after.page == before.page
+    and after.words_read == before.words_read
+    and after.ticks == before.ticks
+    and after.hidden_ticks == before.hidden_ticks
+    and after.gaze == target
+    and after.dwell == (if target == before.gaze { before.dwell } else { 0 })
+    and after.specks.size == before.specks.size
+    and every i, speck in before.specks { after.specks[i] == speck.tugged(before.gaze, target) }
+}
+
 pub fn Reading.look_at(edit self, target: Cell) {
-  // Moving the eye never reads a word, takes one back or shifts the text.
-  claim @words_read == old @words_read and @ticks == old @ticks and @page == old @page
-  claim @gaze == target and @dwell == if target == old @gaze { old @dwell } else { 0 }
-  claim @specks.size == old @specks.size
-  claim every i in 0..@specks.size { @specks[i] == (old @specks)[i].tugged(old @gaze, target) }
+  claim is_one_look(old self, self, target)
 
   @specks = @specks.map(speck => speck.tugged(@gaze, target))
   if target != @gaze { @dwell = 0 }
   @gaze = target
 }
 
+// All that a tick does. The eye stays still, so the specks only drift.
+pub spec fn is_one_tick(before: Reading, after: Reading) -> Bool {
+  after.page == before.page
+    and after.gaze == before.gaze
+    and after.ticks == before.ticks + 1
+    and after.specks.size == before.specks.size
+    and (every i, speck in before.specks { after.specks[i] == speck.drifted() })
+    and is_counted_fairly(before, after)
+}
+
+// Only the word that's due can count, and it does when it has had all of its ticks in a row.
+spec fn is_counted_fairly(before: Reading, after: Reading) -> Bool {
+  due = before.page.words.get(before.words_read) else return false
+  is_in_focus = due.has(after.gaze)
+  is_seen = is_in_focus and is_in_sight(due, after.specks)
+  counts = is_seen and before.dwell + 1 >= ticks_to_read(due)
+  after.words_read == before.words_read + (if counts { 1 } else { 0 })
+    and after.dwell == (if is_seen and not counts { before.dwell + 1 } else { 0 })
+    and after.hidden_ticks
+      == before.hidden_ticks + (if is_in_focus and not is_seen { 1 } else { 0 })
+}
+
 pub fn Reading.tick(edit self) {
   require not @is_finished()
 
-  claim @page == old @page and @gaze == old @gaze and @ticks == old @ticks + 1
-  claim @specks.size == old @specks.size
-  claim every i in 0..@specks.size { @specks[i] == (old @specks)[i].drifted() }
-
-  // Only the word that's due can count, and it does when it has had all of its ticks in a row.
-  spec due = (old @page).words[old @words_read]
-  claim if not (due.has(@gaze) and is_in_sight(due, @specks)) {
-    @words_read == old @words_read and @dwell == 0
-  } else if old @dwell + 1 < ticks_to_read(due) {
-    @words_read == old @words_read and @dwell == old @dwell + 1
-  } else {
-    @words_read == old @words_read + 1 and @dwell == 0
-  }
+  claim is_one_tick(old self, self)
 
   @ticks += 1
   @specks = @specks.map(speck => speck.drifted())
