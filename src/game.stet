@@ -1,7 +1,7 @@
 // A sitting with one text: which page is open, and how the earlier ones went.
 import ./eye { Move }
 import ./page { Page }
-import ./reading { Reading, is_one_look, is_one_tick }
+import ./reading { Reading, is_one_look, is_one_tick, is_unread }
 import ./score { Score }
 import ./speck { Kind }
 
@@ -19,6 +19,16 @@ pub type Game {
 }
   // A page gets its score when all of it has been read, and no sooner.
   claim (@phase == :scored) == @reading.is_finished()
+  // The next page takes up the text just where this one ends.
+  claim @next_page == Page.at(@text.value, @reading.page.end)
+  // Page N has N specks, up to six.
+  claim @reading.specks.size == min(@page_number, 6)
+  claim every method { @text == old @text }
+  claim every method except [turn_page] {
+    @page_number == old @page_number
+      and @reading.page == old @reading.page
+      and @earlier == old @earlier
+  }
   // Only a tick or an eye movement changes the page that's being read.
   claim every method except [tick, move_eye, turn_page, restart_page] { @reading == old @reading }
 
@@ -28,6 +38,15 @@ pub type PageNumber = Int where it >= 1, "must be 1 or more"
 pub data TooShort { pages: Size }
 
 pub fn Game.new(take text: Text, page_number: PageNumber = 1) -> Game {
+  claim if succeeds {
+    result.text.value == text
+      and result.page_number == page_number
+      and result.is_at_start_of(result.reading.page)
+      and result.total() == Score {}
+  }
+
+  claim if succeeds and page_number == 1 { Page.at(text, 0) == result.reading.page }
+
   var page = Page.at(text, 0) else fail TooShort { pages: 0 }
   for pages in 1..page_number { page = Page.at(text, page.end) else fail TooShort { pages } }
   open(Frozen.of(text), page_number, page, Score {})
@@ -37,6 +56,10 @@ fn open(take text: Frozen<Text>, page_number: PageNumber, take page: Page, earli
   next_page = Page.at(text.value, page.end)
   reading = Reading.new(page, Kind.all.first_items(page_number))
   Game { text, page_number, reading, next_page, earlier }
+}
+
+spec fn Game.is_at_start_of(self, page: Page) -> Bool {
+  @phase == :ready and is_unread(@reading, page)
 }
 
 // Starts the page, or goes on with it after a pause.
@@ -76,10 +99,14 @@ pub fn Game.tick(edit self) {
 }
 
 pub fn Game.turn_page(edit self) {
-  // A page can't be left unfinished.
-  claim if not (old @reading).is_finished() {
-    @page_number == old @page_number and @reading == old @reading
+  // A page can't be left unfinished, and a finished one leads to the next, if there is one.
+  claim if (old @reading).is_finished() and old @next_page is some(page) {
+    @is_at_start_of(page) and @page_number == old @page_number + 1
+  } else {
+    self == old self
   }
+
+  claim @total() == (old self).total()
 
   if @phase == :scored and @next_page is some(page) {
     self = open(@text, @page_number + 1, page, @total())
@@ -87,9 +114,20 @@ pub fn Game.turn_page(edit self) {
 }
 
 // This try is forgotten, so a page counts in the total only once.
-pub fn Game.restart_page(edit self) { self = open(@text, @page_number, @reading.page, @earlier) }
+pub fn Game.restart_page(edit self) {
+  claim @is_at_start_of(old @reading.page)
+
+  self = open(@text, @page_number, @reading.page, @earlier)
+}
 
 // Adds up the pages that have been finished.
 pub fn Game.total(self) -> Score {
+  claim if @reading.is_finished() {
+    result.words == @earlier.words + @reading.page.words.size
+      and result.ticks == @earlier.ticks + @reading.ticks
+  } else {
+    result == @earlier
+  }
+
   if @phase == :scored { @earlier.plus(Score.of(@reading)) } else { @earlier }
 }

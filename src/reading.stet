@@ -21,8 +21,18 @@ pub type Reading {
   claim @page.words[..@words_read].sum(word => ticks_to_read(word)) + @dwell + @hidden_ticks
     <= @ticks
 
+// How a page begins: nothing is read, the eye is on the first word and the specks are at rest.
+pub spec fn is_unread(reading: Reading, page: Page) -> Bool {
+  reading.page == page
+    and reading.words_read == 0
+    and reading.ticks == 0
+    and page.words[0].has(reading.gaze)
+    and every speck in reading.specks { speck == Speck.new(speck.kind) }
+}
+
 pub fn Reading.new(take page: Page, kinds: [Kind]) -> Reading {
-  claim result.page == page and result.words_read == 0 and result.ticks == 0
+  claim is_unread(result, page) and result.specks.size == kinds.size
+  claim every i, kind in kinds { result.specks[i].kind == kind }
 
   gaze = page.words[0].middle()
   Reading { page, gaze, specks: kinds.map(kind => Speck.new(kind)) }

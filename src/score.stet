@@ -4,6 +4,8 @@ import ./reading { Reading, tick_time }
 pub data Score { words: Size = 0, ticks: Size = 0 }
 
 pub fn Score.of(reading: Reading) -> Score {
+  claim result.words == reading.words_read and result.ticks == reading.ticks
+
   Score { words: reading.words_read, ticks: reading.ticks }
 }
 
@@ -11,7 +13,11 @@ pub fn Score.plus(self, other: Score) -> Score {
   Score { words: @words + other.words, ticks: @ticks + other.ticks }
 }
 
-pub fn Score.time(self) -> Duration { tick_time * @ticks }
+pub fn Score.time(self) -> Duration {
+  claim result == 40ms * @ticks
+
+  tick_time * @ticks
+}
 
 // It's rounded down, and is none until the clock has started.
 pub fn Score.words_per_minute(self) -> Int? {
