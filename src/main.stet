@@ -20,6 +20,13 @@ data Options {
 
 Options is cli.Cli { file as "FILE", page as "-p --page N" }
 
+// Only the view plays the game, so its claims cover every tick and every eye movement.
+claim never uses Game.tick except [view.show]
+claim never uses Game.move_eye except [view.show]
+
+// The view acts on a key only while it handles one from the terminal.
+claim before view.press(_, _) inside ui.intercept_keys { true }
+
 const sample: [u8] = embed "sample.txt"
 
 // How long the program has to finish after a signal such as SIGTERM.

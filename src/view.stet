@@ -3,7 +3,7 @@ import extra/term_ui as ui
 import extra/tui { Frame, Key, Style }
 import ./eye { Move }
 import ./game { Game }
-import ./reading { tick_time }
+import ./reading { is_one_look, tick_time }
 import ./stage
 
 table move_for(key: Key) -> Move? {
@@ -25,6 +25,24 @@ pub fn App.new(take game: Game) -> App { App { game } }
 
 // This runs again after every key, timer or resize.
 pub fn show(edit app: App) {
+  // The eye moves, and a page is turned or restarted, only for a key.
+  claim never uses Game.move_eye except [press]
+  claim never uses Game.turn_page except [press]
+  claim never uses Game.restart_page except [press]
+
+  // The clock moves only when its timer says so, and then by one tick.
+  claim before Game.tick(_) { last ui.every(_, period) returned true and period == 40ms }
+  claim Game.tick.calls.size <= 1
+
+  // Nothing else changes the page, and it stays where it is while it's being read.
+  claim if press never called and Game.tick never called {
+    app.game.reading == (old app).game.reading
+  }
+
+  claim if press never called and app.game.phase is :playing | :paused {
+    app.origin == (old app).origin
+  }
+
   ui.intercept_keys(event => {
     :key(key, :plain) = event else return false
     press(edit app.game, if key is :char(char) { :char(char.lower_ascii()) } else { key })
@@ -38,6 +56,18 @@ pub fn show(edit app: App) {
 // The stage is centered between pages. While a page is being read it stays where it is, whatever
 // happens to the window, and the clock stops if it no longer fits.
 fn draw(edit app: App, edit frame: Frame) {
+  claim app.game.reading == (old app).game.reading
+  claim if (old app).game.phase is :playing | :paused { app.origin == (old app).origin }
+  claim if app.game.phase == :playing {
+    last Frame.put_frame(_, column, row, _) returned _ and (column, row) == app.origin
+  }
+
+  // The clock never runs on while the stage is cut off.
+  claim if app.game.phase == :playing {
+    app.origin.0 + stage.columns <= (old frame).columns
+      and app.origin.1 + stage.rows <= (old frame).rows
+  }
+
   if app.game.phase is :ready | :scored {
     app.origin = (max(frame.columns - stage.columns, 0) / 2, max(frame.rows - stage.rows, 0) / 2)
   }
@@ -61,6 +91,20 @@ fn draw(edit app: App, edit frame: Frame) {
 // Q is beside W and A, so during play it only pauses. And Space doesn't turn the page, or one press
 // too many would sweep the score away unseen.
 fn press(edit game: Game, key: Key) {
+  // During play, a key is one eye movement or none, and can't lose the words that were read.
+  claim if (old game).phase == :playing {
+    if move_for(key) is some(move) {
+      is_one_look((old game).reading, game.reading, eye.target((old game).reading, move))
+    } else {
+      game.reading == (old game).reading
+    }
+  }
+
+  // At other times, only R and Enter change the page, and Enter only once it's finished.
+  claim if (old game).phase != :playing and key != :char('r') {
+    game.reading == (old game).reading or (key == :enter and (old game).reading.is_finished())
+  }
+
   match (game.phase, key) {
     (:playing, :escape | :char('p' | 'q')) => game.pause()
     (:playing, _) => if move_for(key) is some(move) { game.move_eye(move) }

@@ -53,6 +53,43 @@ test "W, A, S and D put the focus in the margins" {
   expect player.screen().lines()[row + 1].char_list()[column] == 'o'
 }
 
+test "each arrow moves the focus its own way" {
+  (key, word) =
+    each(("\x1b[A", "two"), ("\x1b[B", "six"), ("\x1b[C", "red"), ("\x1b[D", "big"), (" ", "red"))
+  var player = Player.started("one two\n\nbig fox red\n\nten six")
+  player.press("   ")
+  expect player.focused_word() == "fox"
+  player.press(key)
+  expect player.focused_word() == word
+}
+
+fn Player.focused_word(self) -> Text? {
+  reading = @app.game.reading
+  reading.page.words.first_where(word => word.has(reading.gaze))?.text
+}
+
+test "no other key does anything during play" {
+  var player = Player.started("one two\n\nbig fox")
+  player.press(" ")
+  before = player.app.game
+  for code in 1..127 {
+    key = "{Char(u8(code))}"
+
+    // Ctrl-C and Ctrl-Z are the terminal's.
+    if not " wasdpqWASDPQ\x1b\x03\x1a".contains(key) { player.press(key) }
+    expect player.app.game == before
+  }
+}
+
+test "the clock ticks every 40 ms, however many keys are pressed" {
+  var player = Player.started("{"m".repeat(52)} word")
+  for ms in 1..=130 {
+    player.session.advance(1ms)
+    player.press(if ms % 2 == 0 { "w" } else { " " })
+    expect player.app.game.reading.ticks == ms / 40
+  }
+}
+
 test "the words stay out of sight until the clock starts" {
   var player = Player.new("secret")
   player.wait(10)
