@@ -41,24 +41,47 @@ pub fn Page.at(text: Str, start: Size) -> Page? {
   if words.is_empty() { none } else { Page { words, end } }
 }
 
-// A word that's wider than a line is cut, and the rest of it is the next word.
+// Returns none if nothing that can be seen is left. Unicode joins some characters to the space
+// before them, so the gap is skipped by characters and not by whole letters.
 fn first_token(text: Str) -> Token? {
-  var word = "", width = 0, size = 0, line_breaks = 0
-  for letter in unicode.graphemes(text) {
-    letter_width = tui.display_width(letter)
-    if letter.chars.any(is_gap) or not 1 <= letter_width <= field.text_columns {
-      if width > 0 { break }
-      if letter is "\n" | "\r\n" | "\r" { line_breaks += 1 }
-    } else {
-      if width + letter_width > field.text_columns { break }
-      word.add(letter)
-      width += letter_width
-    }
+  (gap, rest) = unicode.split_prefix_where(text, char => not is_visible(char))
+  if rest.is_empty() { return none }
 
-    size += letter.size
-  }
-
-  Token { text: word, width: try Width.of(width), size, starts_paragraph: line_breaks > 1 }
+  (size, width) = measure_word(rest.first_bytes(max_word_bytes))
+  Token { text: rest[..size], width, size: gap.size + size, starts_paragraph: has_blank_line(gap) }
 }
 
+// This is more than a line of the longest emoji. With no limit, an endless letter would be scanned
+// again for each piece that's cut from it.
+const max_word_bytes = 2048
+
+// Returns the bytes and the columns of the word that the text begins with. A word that's wider
+// than a line is cut, and the rest of it is the next word.
+fn measure_word(text: Str) -> (Size, Width) {
+  var size = 0, width = 0
+  for grapheme in unicode.graphemes(text) {
+    letter = before_gap(grapheme)  // A few characters are joined to the space after them.
+    letter_width = tui.display_width(letter)
+    if letter_width == 0 or width + letter_width > field.text_columns { break }
+    size += letter.size
+    width += letter_width
+    if letter.size < grapheme.size { break }
+  }
+
+  if size > 0 { return (size, width) }
+
+  // Its first letter alone is too wide. No character has more columns than bytes, so this fits.
+  piece = text.first_bytes(field.text_columns)
+  (piece.size, tui.display_width(piece))
+}
+
+fn before_gap(text: Str) -> Str { unicode.split_prefix_where(text, char => not is_gap(char)).0 }
+
+fn is_visible(char: Char) -> Bool { not is_gap(char) and unicode.char_width(char) > 0 }
+
 fn is_gap(char: Char) -> Bool { char.is_space() or char.is_unsafe_to_print() }
+
+// A line ends with LF, CR or both.
+fn has_blank_line(gap: Str) -> Bool {
+  gap.size > 1 and gap.count("\n") + gap.count("\r") - gap.count("\r\n") > 1
+}

@@ -30,7 +30,8 @@ fn expect_tidy(page: Page) {
 
 test "lines are filled, and a blank line starts a new one" {
   expect places("one\ntwo \t three") == [(10, 3), (14, 3), (18, 3)]
-  expect places("\n\none{each("\n\n", "\r\n\r\n", "\n \n\n")}two") == [(10, 3), (10, 5)]
+  expect places("\n\none{each("\n\n", "\r\n\r\n", "\r\r", "\n \n\n")}two") == [(10, 3), (10, 5)]
+  expect places("one{each("\r\n", "\r")}two") == [(10, 3), (14, 3)]
   expect places("{"a".repeat(50)} b") == [(10, 3), (61, 3)]
   expect places("{"a".repeat(50)} bc") == [(10, 3), (10, 5)]
 }
@@ -51,6 +52,19 @@ test "a word that's wider than a line is cut between its letters" {
 
 test "control characters never reach the page" {
   expect all_words("\u{feff}red\x1b[31m\u{202e}text\x07") == ["red", "[31m", "text"]
+}
+
+test "a character that Unicode joins to the space beside it is kept" {
+  // These are a skin tone, a Thai vowel, a Hindi vowel sign and a Malayalam letter.
+  odd = each("\u{1f3fb}", "\u{e33}", "\u{93e}", "\u{d4e}")
+  expect all_words("a {odd} b") == ["a", odd, "b"]
+  expect all_words("a {odd}b{odd} c") == ["a", "{odd}b{odd}", "c"]
+}
+
+test "a letter that's wider than a line is cut, and not lost" {
+  letter = each("\u{1100}".repeat(30), "k{"\u{93e}".repeat(600)}", "👩{"\u{1f3fb}".repeat(40)}")
+  expect all_words("x {letter} y").join("") == "x{letter}y"
+  for page in all_pages("x {letter} y") { expect_tidy(page) }
 }
 
 table Sample | text: Str {
@@ -74,6 +88,60 @@ test "the pages have every word once, in order" (pieces: List<(Sample, Gap)>) {
   for page in all_pages(text) { expect_tidy(page) }
 }
 
-test "any text is set inside the margins" (text: Text) {
+// Whether a character leaves a mark of its own, by Unicode's tables.
+fn is_inked(char: Char) -> Bool {
+  match unicode.category(char) {
+    :space_separator | :line_separator | :paragraph_separator | :control => false
+    // A few of these stand for the bytes of a bad file name.
+    :private_use => not char.is_unsafe_to_print()
+    else => unicode.char_width(char) > 0
+  }
+}
+
+fn inked(text: Str) -> List<Char> { text.char_list().filter(is_inked) }
+
+test "every character that can be seen is kept, alone or inside a word" {
+  // Past these, there are only ideographs, a few invisible tags and code points with no meaning.
+  for code in 0..0x20000 {
+    char = Char.of(u32(code)) else continue
+    if is_inked(char) {
+      expect all_words("{char} a{char}b") == ["{char}", "a{char}b"]
+    }
+  }
+}
+
+table Scrap | text: Str {
+  letter    | "k"
+  digits    | "3-7"
+  line      | "mmmmmmmmmmmmmmmmmmmmmmmmmmmmmmmmmmmmmmmmmmmmmmmmm"
+  space     | " "
+  carriage  | "\r"
+  feed      | "\n"
+  escape    | "\x1b"
+  accent    | "\u{301}"
+  vowel     | "\u{93e}"
+  prefix    | "\u{d4e}"
+  unseen    | "\u{600}"
+  joiner    | "\u{200d}"
+  woman     | "👩"
+  skin_tone | "\u{1f3fb}"
+  flag_half | "\u{1f1ec}"
+  jamo      | "\u{1100}\u{1100}\u{1100}\u{1100}\u{1100}\u{1100}\u{1100}\u{1100}\u{1100}"
+}
+
+test "no mix of odd characters loses or repeats one" (scraps: List<Scrap>) {
+  text = scraps.map(scrap => scrap.text).join("").repeat(9)
+  expect inked(all_words(text).join("")) == inked(text)
+  for page in all_pages(text) { expect_tidy(page) }
+}
+
+test "plain text has the same words as it has between its spaces" (bytes: List<u8>) {
+  ascii = bytes.map(byte => if byte % 5 == 0 { " " } else { "{Char(33 + byte % 94)}" })
+  text = "{ascii.first_items(52).join("")} ".repeat(30)
+  expect all_words(text).map(word => word[..]) == text.words().list()
+}
+
+test "any text is set inside the margins, with all that can be seen of it" (text: Text) {
+  expect inked(all_words(text.repeat(9)).join("")) == inked(text.repeat(9))
   for page in all_pages(text.repeat(9)) { expect_tidy(page) }
 }
