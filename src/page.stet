@@ -25,8 +25,28 @@ data Token { text: Text, width: Width, size: Size, starts_paragraph: Bool }
 
 // Sets the page that begins at this offset, or returns none if no words are left.
 pub fn Page.at(text: Str, start: Size) -> Page? {
+  require text.is_boundary(start)
+
+  // The page has all that can be seen from `start` to its end, once and in order.
+  claim if result is some(page) {
+    start < page.end <= text.size
+      and page.words.flat_map(word => ink(word.text)) == ink(text[start..page.end])
+  } else {
+    ink(text[start..]).is_empty()
+  }
+
   var words = List<Word>(), end = start, row = field.first_line_row, used = 0
   while first_token(text[end..]) is some(token) {
+    invariant start <= end <= text.size and text.is_boundary(end)
+    invariant words.flat_map(word => ink(word.text)) == ink(text[start..end])
+    invariant if words.is_empty() {
+      end == start and used == 0 and row == field.first_line_row
+    } else {
+      start < end
+    }
+
+    proof utf8_chars_cut(text[start..end + token.size], end - start)
+
     if used > 0 and (token.starts_paragraph or used + token.width > field.text_columns) {
       row += field.line_spacing
       used = 0
@@ -41,14 +61,50 @@ pub fn Page.at(text: Str, start: Size) -> Page? {
   if words.is_empty() { none } else { Page { words, end } }
 }
 
+// The code points of the characters that leave a mark on the screen.
+spec fn ink(text: [u8]) -> [Int] { utf8_chars(text).filter(code => is_ink(code)) }
+
+spec fn is_ink(code: Int) -> Bool {
+  Char.of(code) is some(char)
+    and not char.is_space()
+    and not char.is_unsafe_to_print()
+    and unicode.char_width(char) > 0
+}
+
 // Returns none if nothing that can be seen is left. Unicode joins some characters to the space
 // before them, so the gap is skipped by characters and not by whole letters.
 fn first_token(text: Str) -> Token? {
-  (gap, rest) = unicode.split_prefix_where(text, char => not is_visible(char))
-  if rest.is_empty() { return none }
+  claim if result is some(token) {
+    0 < token.size <= text.size
+      and text.is_boundary(token.size)
+      and ink(token.text) == ink(text[..token.size])
+  } else {
+    ink(text).is_empty()
+  }
 
-  (size, width) = measure_word(rest.first_bytes(max_word_bytes))
-  Token { text: rest[..size], width, size: gap.size + size, starts_paragraph: has_blank_line(gap) }
+  start = gap_size(text)
+  if start == text.size { return none }
+
+  (size, width) = measure_word(text[start..].first_bytes(max_word_bytes))
+  word = text[start..start + size]
+  proof utf8_chars_cut(text[..start + size], start)
+  Token { text: word, width, size: start + size, starts_paragraph: has_blank_line(text[..start]) }
+}
+
+// Returns how many bytes come before the first character that can be seen.
+fn gap_size(text: Str) -> Size {
+  claim text.is_boundary(result) and ink(text[..result]).is_empty()
+
+  var size = 0
+  for char in text.chars {
+    invariant text.is_boundary(size) and _rest == text[size..] and ink(text[..size]).is_empty()
+
+    if is_visible(char) { break }
+    proof utf8_push(text[..size], Int(char))
+    size += char.utf8_size()
+  }
+
+  size
 }
 
 // This is more than a line of the longest emoji. With no limit, an endless letter would be scanned
@@ -58,6 +114,8 @@ const max_word_bytes = 2048
 // Returns the bytes and the columns of the word that the text begins with. A word that's wider
 // than a line is cut, and the rest of it is the next word.
 fn measure_word(text: Str) -> (Size, Width) {
+  claim if not text.is_empty() { result.0 > 0 }
+
   var size = 0, width = 0
   for grapheme in unicode.graphemes(text) {
     letter = before_gap(grapheme)  // A few characters are joined to the space after them.
@@ -77,7 +135,11 @@ fn measure_word(text: Str) -> (Size, Width) {
 
 fn before_gap(text: Str) -> Str { unicode.split_prefix_where(text, char => not is_gap(char)).0 }
 
-fn is_visible(char: Char) -> Bool { not is_gap(char) and unicode.char_width(char) > 0 }
+fn is_visible(char: Char) -> Bool {
+  claim result == is_ink(Int(char))
+
+  not is_gap(char) and unicode.char_width(char) > 0
+}
 
 fn is_gap(char: Char) -> Bool { char.is_space() or char.is_unsafe_to_print() }
 
