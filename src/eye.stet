@@ -7,6 +7,20 @@ pub type Move = forward | back | up | down | glance(Margin)
 
 // A move that has nowhere to go leaves the focus where it is.
 pub fn target(reading: Reading, move: Move) -> Cell {
+  // A glance always lands in the margin, and from there any step finds the word that's due.
+  claim if move is :glance(_) {
+    result.is_in_margin()
+  } else if reading.gaze.is_in_margin() and reading.due_word() is some(due) {
+    due.has(result)
+  }
+
+  // Forward goes to the very next word, and back to the one before.
+  claim every i in 1..reading.page.words.size {
+    (previous, next) = (reading.page.words[i - 1], reading.page.words[i])
+    (if move == :forward and previous.has(reading.gaze) { next.has(result) })
+      and (if move == :back and next.has(reading.gaze) { previous.has(result) })
+  }
+
   gaze = reading.gaze
   words = reading.page.words
   focused = words.find_where(word => word.has(gaze))

@@ -18,7 +18,26 @@ pub fn Word.has(self, cell: Cell) -> Bool {
 }
 
 // `end` is the offset in the text just after the page's last word.
-pub data Page { words: List<Word>, end: Size } where words.size > 0
+pub type Page { pub readonly words: List<Word>, pub readonly end: Size } where words.size > 0
+  claim is_tidy(@words)
+
+// Every word is clear of the margins, and has a space between it and each of the later ones.
+spec fn is_tidy(words: [Word]) -> Bool {
+  (every word in words { is_inside_margins(word) }) and every i in 0..words.size {
+    every j in i + 1..words.size { is_before(words[i], words[j].column, words[j].row) }
+  }
+}
+
+spec fn is_inside_margins(word: Word) -> Bool {
+  field.text_left <= word.column
+    and word.column + word.width <= field.text_left + field.text_columns
+    and field.first_line_row <= word.row <= field.last_line_row
+}
+
+// A later line leaves a row free for the bar below the word.
+spec fn is_before(word: Word, column: Int, row: Int) -> Bool {
+  word.row + 1 < row or (word.row == row and word.column + word.width < column)
+}
 
 // A word that hasn't been placed yet. `size` counts its bytes and those of the gap before it.
 data Token { text: Text, width: Width, size: Size, starts_paragraph: Bool }
@@ -38,6 +57,8 @@ pub fn Page.at(text: Str, start: Size) -> Page? {
   var words = List<Word>(), end = start, row = field.first_line_row, used = 0
   while first_token(text[end..]) is some(token) {
     invariant start <= end <= text.size and text.is_boundary(end)
+    invariant is_tidy(words) and row >= field.first_line_row and used >= 0
+    invariant every word in words { is_before(word, field.text_left + used, row) }
     invariant words.flat_map(word => ink(word.text)) == ink(text[start..end])
     invariant if words.is_empty() {
       end == start and used == 0 and row == field.first_line_row
