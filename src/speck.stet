@@ -68,6 +68,9 @@ pub fn Speck.drifted(self) -> Speck {
   // Left alone, a speck never speeds up or turns around.
   claim is_slowed(@velocity.x, result.velocity.x) and is_slowed(@velocity.y, result.velocity.y)
 
+  // So it sinks out of the field in the end, and stays out.
+  claim result.ticks_to_leave() <= max(@ticks_to_leave() - 1, 0)
+
   kept = 100 - @kind.drag
   Speck {
     kind: @kind,
@@ -90,6 +93,12 @@ spec fn is_slowed(before: Int, after: Int) -> Bool {
   } else {
     after == 0
   }
+}
+
+// If the eye stays still, the speck is below the field after at most this many ticks. It sinks by
+// at least 1 in each, and drag stops it from rising by more than 100 times its speed.
+pub spec fn Speck.ticks_to_leave(self) -> Int {
+  max(field.rows * cell_height + max_extent - @position.y + 100 * max(-@velocity.y, 0), 0)
 }
 
 // An eye movement draws a speck this percentage of the way to its home, but no farther than
@@ -164,5 +173,7 @@ pub fn Speck.distance_to(self, cell: Cell) -> Int? {
 }
 
 pub fn Speck.covers(self, cell: Cell) -> Bool {
+  claim if @ticks_to_leave() == 0 and cell.row < field.rows { not result }
+
   @distance_to(cell) is some(distance) and distance <= 0
 }
