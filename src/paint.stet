@@ -73,11 +73,19 @@ fn background(specks: [Speck], cell: Cell) -> Color {
 }
 
 fn distance_to_nearest(specks: [Speck], cell: Cell) -> Int? {
+  claim (result is some(distance) and distance <= 0) == is_covered(specks, cell)
+
   specks.filter_map(speck => speck.distance_to(cell)).min()
+}
+
+spec fn is_covered(specks: [Speck], cell: Cell) -> Bool {
+  any speck in specks { speck.covers(cell) }
 }
 
 // The word that's due is bold and underlined, so it shows without color too.
 fn draw_word(edit frame: Frame, reading: Reading, index: Size) {
+  claim before Frame.put(_, _, _, _, style) { style.underline == (index == reading.words_read) }
+
   word = reading.page.words[index]
   is_due = index == reading.words_read
   var cell = Cell { column: word.column, row: word.row }
@@ -96,6 +104,14 @@ fn draw_word(edit frame: Frame, reading: Reading, index: Size) {
 
 // A bar under the word in focus fills as the word is read, or says why it isn't being read.
 fn draw_progress(edit frame: Frame, reading: Reading, index: Size) {
+  require index < reading.page.words.size
+
+  claim before Frame.put(_, _, _, mark, _) {
+    (mark == "×") == (index > reading.words_read)
+      and (mark == "~")
+        == (index == reading.words_read and is_hidden(reading.page.words[index], reading.specks))
+  }
+
   word = reading.page.words[index]
   filled = word.width * reading.dwell / ticks_to_read(word)
   for offset in 0..word.width {
@@ -118,6 +134,9 @@ fn draw_progress(edit frame: Frame, reading: Reading, index: Size) {
 }
 
 fn draw_specks(edit frame: Frame, specks: [Speck]) {
+  // A speck is drawn only where it hides letters.
+  claim before Frame.put(_, column, row, _, _) { is_covered(specks, Cell { column, row }) }
+
   for row in 0..field.rows {
     for column in 0..field.columns {
       if distance_to_nearest(specks, Cell { column, row }) is some(distance) and distance <= 0 {
