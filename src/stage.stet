@@ -11,6 +11,10 @@ pub const columns = field.columns
 pub const rows = field.rows + 2
 
 pub fn draw(game: Game) -> Frame {
+  // The words are shown just while the clock runs, and as the rules have them.
+  claim before paint.page(shown) { shown == game.reading }
+  claim (paint.page called) == (game.phase == :playing)
+
   specks = game.reading.specks
   middle = match game.phase {
     :ready =>
@@ -28,6 +32,13 @@ pub fn draw(game: Game) -> Frame {
 }
 
 fn draw_status(edit frame: Frame, game: Game) {
+  // The speed and the clock are this page's.
+  claim before Score.words_per_minute(shown) {
+    shown.words == game.reading.words_read and shown.ticks == game.reading.ticks
+  }
+
+  claim before stopwatch(time) { time == 40ms * game.reading.ticks }
+
   score = Score.of(game.reading)
   frame.put(1, 0, "Page {game.page_number}", Style { bold: true })
   frame.append(

@@ -1,0 +1,100 @@
+import ./patience
+
+// Plays a game, and keeps its own tally from what the screen shows.
+type Player { game: Game, words: Int = 0, ticks: Int = 0, hidden_ticks: Int = 0 }
+
+// Each page has 14 words, under the place where the first speck comes down.
+fn Player.new() -> Player {
+  Player { game: Game.new("floaters everywhere\n\n".repeat(7 * 8)) }
+}
+
+fn Player.screen(self) -> Text { draw(@game).text() }
+
+fn Player.status(self) -> Text { @screen().lines()[0].words().list().join(" ") }
+
+// A speck may be floating beside the line.
+fn Player.has_line(self, text: Str) -> Bool {
+  @screen().lines().any(line => line.replace("▓", " ").trim() == text)
+}
+
+fn Player.tick(edit self) {
+  due = copy @game.reading.due_word()
+  @game.tick()
+  @ticks += 1
+  if @game.reading.due_word() != due { @words += 1 }
+
+  // A speck can cover the bar as well, so this looks at the letters.
+  if @game.phase == :playing and @game.reading.due_word() is some(word) {
+    if due == word and word.has(@game.reading.gaze) {
+      line = @screen().lines()[word.row + 1].char_list()
+      if line[word.column..word.column + word.width].has('▓') { @hidden_ticks += 1 }
+    }
+  }
+}
+
+// Starts with a long look at the margin, which is on the clock but not behind a speck.
+fn Player.read_page(edit self, ticks_in_margin: Int) {
+  (@words, @ticks, @hidden_ticks) = (0, 0, 0)
+  @game.start()
+  @game.move_eye(:glance(:top))
+  for _ in 0..ticks_in_margin { @tick() }
+  while @game.reading.due_word() is some(word) {
+    if not word.has(@game.reading.gaze) { @game.move_eye(:forward) }
+    @tick()
+    pace = speed(@words, @ticks)
+    expect @status() == "Page {@game.page_number} {@words} of 14 words {pace} wpm {clock(@ticks)}"
+  }
+}
+
+fn speed(words: Int, ticks: Int) -> Int { words * 60_000 / (ticks * 40) }
+
+fn clock(ticks: Int) -> Text {
+  ms = ticks * 40
+  "{ms / 60_000}:{(ms % 60_000 / 1000).zero_pad(2)}.{ms % 1000 / 100}"
+}
+
+test "the status line and the results count this page, and the total counts them all" {
+  var player = Player.new(), all_ticks = 0
+  for page, ticks_in_margin in [3, 1600, 40] {
+    expect player.status() == "Page {page + 1} 0 of 14 words 0:00.0"
+    player.read_page(ticks_in_margin)
+    all_ticks += player.ticks
+    all_words = 14 * (page + 1)
+
+    expect player.has_line("{speed(14, player.ticks)} words a minute")
+    expect player.has_line("14 words in {clock(player.ticks)}")
+    expect player.hidden_ticks >= 5
+    expect player.has_line("{clock(player.hidden_ticks)} spent behind a speck")
+    total = "{all_words} words in {clock(all_ticks)}, at {speed(all_words, all_ticks)} a minute"
+    expect player.has_line("In all, {total}") == (page > 0)
+    player.game.turn_page()
+  }
+}
+
+test "reading a page again shows only the new try" {
+  var player = Player.new()
+  player.read_page(300)
+  player.game.restart_page()
+  player.read_page(3)
+  expect player.has_line("14 words in {clock(player.ticks)}")
+  expect player.has_line("{clock(player.hidden_ticks)} spent behind a speck")
+  expect not player.screen().contains("In all")
+}
+
+test "the card before each page names the speck that it adds" {
+  var game = Player.new().game
+  for news in [
+    "The Speck in Your Eye",
+    "A thread",
+    "A comma",
+    "A ring",
+    "Twins",
+    "A cobweb",
+    "Every speck",
+  ] {
+    expect draw(game).text().contains(news) and not draw(game).text().contains("floaters")
+    patience.finish_page(edit game)
+    expect not draw(game).text().contains("floaters")
+    game.turn_page()
+  }
+}
