@@ -23,6 +23,11 @@ table haze(distance: Int) -> Color {
 }
 
 pub fn page(reading: Reading) -> Frame {
+  // Every word is drawn, and then the specks go over them.
+  claim every index in 0..reading.page.words.size { draw_word(_, reading, index) called }
+  claim draw_specks(_, reading.specks) called
+  claim before draw_word(_, _, _) { not draw_specks called }
+
   var frame = hazy_paper(reading.specks)
   for index in 0..reading.page.words.size { draw_word(edit frame, reading, index) }
   focused = reading.page.words.find_where(word => word.has(reading.gaze))
@@ -84,7 +89,21 @@ spec fn is_covered(specks: [Speck], cell: Cell) -> Bool {
 
 // The word that's due is bold and underlined, so it shows without color too.
 fn draw_word(edit frame: Frame, reading: Reading, index: Size) {
+  require index < reading.page.words.size
+
   claim before Frame.put(_, _, _, _, style) { style.underline == (index == reading.words_read) }
+
+  // The letters go side by side from the word's own place, whatever else is going on.
+  spec place = reading.page.words[index]
+  claim before Frame.put(_, column, row, _, _) {
+    row == place.row
+      and if Frame.put called {
+        last Frame.put(_, previous, _, letter, _) returned _
+          and column == previous + tui.display_width(letter)
+      } else {
+        column == place.column
+      }
+  }
 
   word = reading.page.words[index]
   is_due = index == reading.words_read
@@ -134,7 +153,13 @@ fn draw_progress(edit frame: Frame, reading: Reading, index: Size) {
 }
 
 fn draw_specks(edit frame: Frame, specks: [Speck]) {
-  // A speck is drawn only where it hides letters.
+  // A speck is drawn on just the cells that it covers.
+  claim every row in 0..field.rows {
+    every column in 0..field.columns {
+      if is_covered(specks, Cell { column, row }) { Frame.put(_, column, row, "▓", _) called }
+    }
+  }
+
   claim before Frame.put(_, column, row, _, _) { is_covered(specks, Cell { column, row }) }
 
   for row in 0..field.rows {

@@ -15,6 +15,9 @@ pub fn draw(game: Game) -> Frame {
   claim before paint.page(shown) { shown == game.reading }
   claim (paint.page called) == (game.phase == :playing)
 
+  // The field never moves on the stage.
+  claim before Frame.put_frame(_, column, row, _) { column == 0 and row == 1 }
+
   specks = game.reading.specks
   middle = match game.phase {
     :ready =>

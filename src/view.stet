@@ -3,7 +3,7 @@ import extra/term_ui as ui
 import extra/tui { Frame, Key, Style }
 import ./eye { Move }
 import ./game { Game }
-import ./reading { is_one_look, tick_time }
+import ./reading { is_one_look, is_one_tick, tick_time }
 import ./stage
 
 table move_for(key: Key) -> Move? {
@@ -35,15 +35,19 @@ pub fn show(edit app: App) {
   claim Game.tick.calls.size <= 1
 
   // Nothing else changes the page, and it stays where it is while it's being read.
-  claim if press never called and Game.tick never called {
-    app.game.reading == (old app).game.reading
+  claim if press never called {
+    if Game.tick called {
+      is_one_tick((old app).game.reading, app.game.reading)
+    } else {
+      app.game.reading == (old app).game.reading
+    }
   }
 
-  claim if press never called and app.game.phase is :playing | :paused {
-    app.origin == (old app).origin
-  }
+  claim if app.game.phase is :playing | :paused { app.origin == (old app).origin }
 
   ui.intercept_keys(event => {
+    claim press.calls.size <= 1
+
     :key(key, :plain) = event else return false
     press(edit app.game, if key is :char(char) { :char(char.lower_ascii()) } else { key })
     true
