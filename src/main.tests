@@ -28,6 +28,21 @@ test "the file is read, q quits with the speed, and the terminal is put back" {
   expect Stdout.out.ends_with("You read 1 word in 0:00.2, at 214 a minute.\n")
 }
 
+test "a window that shrinks stops the clock, which goes on when the game does" {
+  run_as_written()
+  Stdin.after(1s, " ")
+  for (time, columns, rows) in [(1100ms, 40, 10), (5s, 80, 24)] {
+    Terminal.after(time, columns, rows)
+    Signals.after(time, :winch)
+  }
+
+  goes_on = each(false, true)
+  if goes_on { Stdin.after(6s, " ") }
+  Stdin.after(7s, "q")
+  expect main() == 0 and Stdout.out.contains("Enlarge")
+  expect Stdout.out.ends_with("You read 1 word in 0:00.2, at 214 a minute.\n") == goes_on
+}
+
 test "Ctrl-C isn't a success" {
   run_as_written()
   Stdin.after(1s, "\x03")

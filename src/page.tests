@@ -54,6 +54,12 @@ test "control characters never reach the page" {
   expect all_words("\u{feff}red\x1b[31m\u{202e}text\x07") == ["red", "[31m", "text"]
 }
 
+test "a line of the longest emoji is one word, but endless accents end one" {
+  kiss = "👩🏻\u{200d}❤\u{fe0f}\u{200d}💋\u{200d}👨🏿"
+  expect all_words(kiss.repeat(27)) == [kiss.repeat(26), kiss]
+  expect all_words("e{"\u{301}".repeat(5000)}x") == ["e{"\u{301}".repeat(1023)}", "x"]
+}
+
 test "a character that Unicode joins to the space beside it is kept" {
   // These are a skin tone, a Thai vowel, a Hindi vowel sign and a Malayalam letter.
   odd = each("\u{1f3fb}", "\u{e33}", "\u{93e}", "\u{d4e}")

@@ -71,6 +71,12 @@ fn expected_bar(reading: Reading, index: Size, is_behind_speck: Bool) -> List<Te
   List.filled_by(width, at => if (at + 1) * needed <= reading.dwell * width { "━" } else { "·" })
 }
 
+// The haze hides nothing. The terminal's grays run from 232, nearly black, to 255.
+fn is_legible(style: Style) -> Bool {
+  style.color is :numbered(232..=244)
+    and (style.background == highlight or style.background is :numbered(251..=255))
+}
+
 // Compares each cell of the page with the rules' state, and returns the bar that it should have.
 fn expect_faithful(reading: Reading) -> Text {
   shown = cells(page(reading))
@@ -87,6 +93,7 @@ fn expect_faithful(reading: Reading) -> Text {
       expect cell.style.underline == is_due and cell.style.bold == is_due
       expect (cell.style.color == faded_ink) == (index < reading.words_read)
       expect (cell.style.background == highlight) == is_focused
+      expect is_legible(cell.style)
     }
 
     if is_focused { bar = expected_bar(reading, index, is_behind_speck) }

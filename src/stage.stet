@@ -147,3 +147,4 @@ fn stopwatch(time: Duration) -> Text {
 
 expect stopwatch(0s) == "0:00.0"
 expect stopwatch(754_360ms) == "12:34.3"
+expect stopwatch(2h) == "120:00.0"
