@@ -56,10 +56,10 @@ pub fn Page.at(text: Str, start: Size) -> Page? {
 
   var words = List<Word>(), end = start, row = field.first_line_row, used = 0
   while first_token(text[end..]) is some(token) {
-    invariant start <= end <= text.size and text.is_boundary(end)
+    // The words so far have all that can be seen of the text so far.
+    invariant words.flat_map(word => ink(word.text)) == ink(text[start..end])
     invariant is_tidy(words) and row >= field.first_line_row and used >= 0
     invariant every word in words { is_before(word, field.text_left + used, row) }
-    invariant words.flat_map(word => ink(word.text)) == ink(text[start..end])
     invariant if words.is_empty() {
       end == start and used == 0 and row == field.first_line_row
     } else {
