@@ -25,10 +25,11 @@ pub fn App.new(take game: Game) -> App { App { game } }
 
 // This runs again after every key, timer or resize.
 pub fn show(edit app: App) {
-  // The eye moves, and a page is turned or restarted, only for a key.
+  // The eye moves, and a page is turned or restarted, only for a key. The game is never replaced.
   claim never uses Game.move_eye except [press]
   claim never uses Game.turn_page except [press]
   claim never uses Game.restart_page except [press]
+  claim never uses Game.new
 
   // The clock moves only when its timer says so, and then by one tick.
   claim before Game.tick(_) { last ui.every(_, period) returned true and period == 40ms }
