@@ -23,6 +23,7 @@
 - A page has seven lines of 52 columns in any window. Text is refilled, and a blank line starts a new line.
 - A word is whatever lies between spaces, control characters or invisible characters. One that's wider than a line, or longer than 2,048 bytes, is cut into several. It's cut between letters, unless one letter alone is too wide.
 - A file is read as UTF-8, or as UTF-16 if it has that byte-order mark. Bytes that can't be decoded show as �. A file that has a NUL or no words is refused with exit code 1, and so is a `--page` past its end.
+- The clock is shown rounded down to a tenth of a second, but a speed is worked out from the exact ticks.
 - The words are hidden whenever the clock is stopped.
 - The page is centered until its clock starts, and then stays put. If the window shrinks past it, the game pauses until it's enlarged or the page is restarted.
 - Reading a page again replaces its score. The total, which is printed on leaving, has only the finished pages.

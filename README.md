@@ -23,17 +23,31 @@ Rest on the underlined word until the bar below it fills, and then move on. If t
 A glance throws the specks after your gaze. Come back at once and they sail on without you, but linger and you'll drag them home again. A far margin flings harder than a near one. You can also wait for a speck to sink past, but the clock is running.
 
 ## What's proved
-- Words count one at a time and in order, and none is lost while a page is being read. A word counts exactly when it has had all of its ticks in a row, in focus and with no letter covered.
-- No way of playing gets the words for less than their full time on the clock.
-- On each tick, a speck moves by just its velocity and its steady sinking, and a moving speck slows down. Moving the eye changes only a speck's velocity, and an eye that stays still doesn't change that.
-- No tick, eye movement or pause changes where a word is on the page. While the game is paused, the clock, the eye and the specks stand still.
-- A page is scored only when all of it has been read, and can't be turned before that. The speed is words over time, rounded down.
+The numbers are those of the rules in NOTES.md. The proofs hold for every state of the game, however late in a page, but only for calls that return: they don't rule out a panic.
+
+1. **Order.** Words count one at a time and in order. None is lost unless you restart the page, and a page can't be turned until all of it has been read.
+2. **Time.** A word counts exactly when it has had all of its ticks in a row, in focus and with no letter covered. That's 3 ticks, and one more for every two columns. No way of playing gets the words for less than their full time on the clock.
+3. **Specks.** On each tick, a speck moves by just its velocity and its steady sinking, and its own drag takes the same share of its speed across and down. Moving the eye changes only its velocity: along the way that the eye mostly went, it's pushed after the eye, and no push is out of proportion to the movement. An eye that stays still pushes nothing. During play the eye moves only for a key, and the clock only for its 40 ms timer. In a pause, the clock, the eye and the specks stand still.
+4. **Still text.** No tick, eye movement or pause changes where a word is on the page, and the page stays at one place in the window while it's being read. A word's letters are drawn side by side from its own place. If the window cuts the game off, drawing it pauses the clock.
+5. **What you see.** The specks are drawn after all of the words, on just the cells that they cover, by the same test that holds a word up. A word is drawn underlined just if it's due, and a bar is drawn with `~` just if its word is due and hidden. The page is drawn just while the clock runs.
+6. **The whole file.** A page has every character that can be seen from where it starts to where it ends, once and in order. The first page starts at the top of the text, the next where that one ends, and there's no next only if nothing that can be seen is left. A UTF-8 file is decoded unchanged. Words never overlap or reach into a margin. From any state, a glance, a step and a long enough wait read the word that's due, so a page can always be finished.
+7. **Speed.** A speed is words over time, rounded down. The status line works out a speed or a time only from this page's words and ticks. The total has each finished page once, with its last try. The time behind a speck counts just the ticks spent on the word that's due while it was hidden.
+
+### Where the proofs stop
+- "Covered" means what `Speck.covers` says, and a character "can be seen" if Unicode's tables give it a width and it isn't a space or a control character.
+- The claims on drawing are about the calls that put text in a frame. They don't say that nothing is drawn over it later, or what a terminal shows.
+- The claims on keys and the timer trust extra/term_ui to deliver them. Those on a key take the table of keys as it is.
 
 ## What's only tested
-- Which cells a word takes and a speck covers, how many ticks a word needs, and how hard and which way an eye movement pushes a speck.
-- That the pages have every word of the file once, in order, and that patience alone finishes a page.
-- The keys and the screen: that they show what the rules see, that no resize shifts the text, and that the right counts go into each speed.
+- Where one word ends and the next begins, how wide it is, and where lines and pages break.
+- That `--page N` opens the page that turning would reach, and how UTF-16 and damaged files are decoded.
+- The exact strength of a push, and the shapes of the blot and the ring. The other four shapes are only tested for their reach.
+- Which key makes which move, and where Up and Down land.
+- The finished screen: each word's letters, colors and bar against the rules, and the numbers on the status line, the results card and the line that's printed on leaving.
 - That sharp glances beat both waiting and lingering, on each page of the essay.
+- That very large and odd files open in the built program.
+
+It's checked as the game runs that a word is 1 to 52 columns wide, that a page has a word, and that no number overflows.
 
 ## The code
 | In src/ | What it has |
@@ -42,5 +56,6 @@ A glance throws the specks after your gaze. Come back at once and they sail on w
 | speck.stet | The specks' shapes and movement |
 | reading.stet, eye.stet | The rules for one page, and where each move sends the focus |
 | game.stet, score.stet | Turning pages, pausing and speeds |
+| patience.stet | The proof that a page can be finished, which the game doesn't run |
 | paint.stet, stage.stet | Drawing the field, and the status line and cards around it |
 | view.stet, main.stet | The keys, the window and the command line |
