@@ -15,9 +15,11 @@ fn Player.started(text: Str) -> Player {
   player
 }
 
-fn Player.screen(edit self) -> Text {
-  @session.render((edit provider) => with ui.View = edit provider { show(edit @app) }).text()
+fn Player.frame(edit self) -> Frame {
+  @session.render((edit provider) => with ui.View = edit provider { show(edit @app) })
 }
+
+fn Player.screen(edit self) -> Text { @frame().text() }
 
 fn Player.press(edit self, keys: Str) {
   @session.send_keys(keys, uses_alt: false)
@@ -192,6 +194,30 @@ test "restarting a page centers it in a window that has shrunk" {
   player.press("r")
   player.press(" ")
   expect player.place_of("anchor") == (4, 10)
+}
+
+// Returns the rows of a terminal that draws each of some characters as a stand-in, which needn't be
+// as wide as Unicode's tables say that the character is.
+fn Player.odd_screen(edit self, stand_ins: [(Text, Text)]) -> List<Text> {
+  var display = tui.Display.new(tui.Modes {}), pane = tui.Pane.new(stage.columns, stage.rows, 0)
+  var output = display.draw(@frame())
+  for (letter, stand_in) in stand_ins { output = output.replace(letter, stand_in) }
+  _ = pane.push(output)
+  pane.frame(0).text().lines().map(line => line.pad_end(stage.columns))
+}
+
+test "a speck that passes over a trigram doesn't shift its line in tmux" {
+  // Unicode 16 made ☰ two columns wide, and tmux 3.3 gives it one.
+  var player = Player.started("the menu ☰☰ opens at the end")
+  var was_hidden = false
+  for _ in 0..30 {
+    player.wait(10)
+    line = player.odd_screen([("☰", "=")])[4]
+    was_hidden = was_hidden or not line.contains("=")
+    expect line.cut_text("end").0.char_count() == 37
+  }
+
+  expect was_hidden
 }
 
 table Press | keys: Str {
