@@ -220,6 +220,38 @@ test "a speck that passes over a trigram doesn't shift its line in tmux" {
   expect was_hidden
 }
 
+type Columns = Int where 0 <= it <= 2
+
+// How wide a terminal draws some of the characters that terminals disagree on. One that's set up
+// for East Asian text gives two columns to é, and to a speck's ▓.
+data Widths { trigram: Columns, soft_hyphen: Columns, accented: Columns, has_wide_specks: Bool }
+
+test "each letter and speck is in its own column, however wide a terminal draws the others" (
+  widths: Widths,
+  moves: List<(Press, u8)>,
+) {
+  var player = Player.started("A ☰☰menu at the ca\u{ad}fé, née ☰ bar. ".repeat(9))
+  stand_ins: List<(Text, Text)> = [
+    ("☰", "=".repeat(widths.trigram)),
+    ("\u{ad}", "-".repeat(widths.soft_hyphen)),
+    ("é", "e".repeat(widths.accented)),
+    ("▓", if widths.has_wide_specks { "##" } else { "#" }),
+  ]
+
+  for (move, ticks) in moves.first_items(8) {
+    player.press(move.keys)
+    for _ in 0..ticks % 16 { player.app.game.tick() }
+    meant =
+      player.screen().replace("☰", "☰ ").replace("▓", "#").lines().map(line => line.char_list())
+    shown = player.odd_screen(stand_ins).map(line => line.char_list())
+    for word in player.app.game.reading.page.words {
+      for column, char in meant[word.row + 1] {
+        if char is '!'..='~' { expect shown[word.row + 1][column] == char }
+      }
+    }
+  }
+}
+
 table Press | keys: Str {
   space     | " "
   enter     | "\r"
