@@ -44,6 +44,7 @@ The numbers are those of the rules in NOTES.md. The proofs hold for every state 
 - The exact strength of a push, and the shapes of the blot and the ring. The other four shapes are only tested for their reach.
 - Which key makes which move, and where Up and Down land.
 - The finished screen: each word's letters, colors and bar against the rules, and the numbers on the status line, the results card and the line that's printed on leaving.
+- That the window shows each cell that was drawn, and in the same column on a terminal that has other widths for some letters.
 - That sharp glances beat both waiting and lingering, on each page of the essay.
 - That very large and odd files open in the built program.
 
@@ -58,4 +59,5 @@ It's checked as the game runs that a word is 1 to 52 columns wide, that a page h
 | game.stet, score.stet | Turning pages, pausing and speeds |
 | patience.stet | The proof that a page can be finished, which the game doesn't run |
 | paint.stet, stage.stet | Drawing the field, and the status line and cards around it |
+| steady.stet | Keeping each letter in its column, whatever widths the terminal uses |
 | view.stet, main.stet | The keys, the window and the command line |

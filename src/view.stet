@@ -1,10 +1,11 @@
 // What the screen shows, and what each key does.
 import extra/term_ui as ui
-import extra/tui { Frame, Key, Style }
+import extra/tui { Key, Style }
 import ./eye { Move }
 import ./game { Game }
 import ./reading { is_one_look, is_one_tick, tick_time }
 import ./stage
+import ./steady
 
 table move_for(key: Key) -> Move? {
   :right or :char(' ') => :forward
@@ -55,42 +56,36 @@ pub fn show(edit app: App) {
   })
 
   if app.game.phase == :playing and ui.every("tick", tick_time) { app.game.tick() }
-  ui.canvas((edit frame) => draw(edit app, edit frame))
+  ui.with_size((columns, rows) => draw(edit app, columns, rows))
 }
 
 // The stage is centered between pages. While a page is being read it stays where it is, whatever
 // happens to the window, and the clock stops if it no longer fits.
-fn draw(edit app: App, edit frame: Frame) {
+fn draw(edit app: App, window_columns: Size, window_rows: Size) {
   claim app.game.reading == (old app).game.reading
   claim if (old app).game.phase is :playing | :paused { app.origin == (old app).origin }
   claim if app.game.phase == :playing {
-    last Frame.put_frame(_, column, row, _) returned _ and (column, row) == app.origin
+    last steady.show(column, row, _) returned _ and (column, row) == app.origin
   }
 
   // The clock never runs on while the stage is cut off.
   claim if app.game.phase == :playing {
-    app.origin.0 + stage.columns <= (old frame).columns
-      and app.origin.1 + stage.rows <= (old frame).rows
+    app.origin.0 + stage.columns <= window_columns and app.origin.1 + stage.rows <= window_rows
   }
 
   if app.game.phase is :ready | :scored {
-    app.origin = (max(frame.columns - stage.columns, 0) / 2, max(frame.rows - stage.rows, 0) / 2)
+    app.origin = (max(window_columns - stage.columns, 0) / 2, max(window_rows - stage.rows, 0) / 2)
   }
 
   (column, row) = app.origin
   (columns, rows) = (column + stage.columns, row + stage.rows)
-  if frame.columns >= columns and frame.rows >= rows {
-    return frame.put_frame(column, row, stage.draw(app.game))
+  if window_columns >= columns and window_rows >= rows {
+    return steady.show(column, row, stage.draw(app.game))
   }
 
   app.game.pause()
-  frame.put(0, 0, "Enlarge the window to {columns} by {rows}.", Style { bold: true })
-  frame.put(
-    0,
-    1,
-    if app.game.phase == :paused { "R restarts the page. Q quits." } else { "Q quits." },
-    Style {},
-  )
+  ui.label("Enlarge the window to {columns} by {rows}.", style: Style { bold: true })
+  ui.label(if app.game.phase == :paused { "R restarts the page. Q quits." } else { "Q quits." })
 }
 
 // Q is beside W and A, so during play it only pauses. And Space doesn't turn the page, or one press

@@ -15,7 +15,7 @@ fn Player.started(text: Str) -> Player {
   player
 }
 
-fn Player.frame(edit self) -> Frame {
+fn Player.frame(edit self) -> tui.Frame {
   @session.render((edit provider) => with ui.View = edit provider { show(edit @app) })
 }
 
@@ -249,6 +249,18 @@ test "each letter and speck is in its own column, however wide a terminal draws 
         if char is '!'..='~' { expect shown[word.row + 1][column] == char }
       }
     }
+  }
+}
+
+test "the window shows each cell of the stage, with its style" (
+  text: Text,
+  moves: List<(Press, u8)>,
+) {
+  var player = Player.started("{text} 飛蚊症 स्त्री 🇬🇧🇬🇧 👩‍🔬 \u{1f3fb} \u{93e} cafe\u{301} ".repeat(9))
+  for (move, ticks) in moves.first_items(8) {
+    player.press(move.keys)
+    for _ in 0..ticks % 16 { player.app.game.tick() }
+    expect player.frame().runs() == stage.draw(player.app.game).runs()
   }
 }
 
