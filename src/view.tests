@@ -26,6 +26,11 @@ fn Player.press(edit self, keys: Str) {
   _ = @screen()
 }
 
+fn Player.resize(edit self, columns: Int, rows: Int) {
+  @session.resize((columns, rows))
+  _ = @screen()
+}
+
 fn Player.wait(edit self, ticks: Int) {
   for _ in 0..ticks {
     @session.advance(40ms)
@@ -194,6 +199,16 @@ test "restarting a page centers it in a window that has shrunk" {
   player.press("r")
   player.press(" ")
   expect player.place_of("anchor") == (4, 10)
+}
+
+test "Space in a window that's too small doesn't skip the instructions or fix the page's place" {
+  var player = Player.new("anchor chain")
+  player.resize(80, 20)
+  player.press(" ")
+  player.resize(120, 41)
+  expect player.screen().contains("Press Space to start the clock")
+  player.press(" ")
+  expect player.place_of("anchor") == (14, 34)
 }
 
 // Returns the rows of a terminal that draws each of some characters as a stand-in, which needn't be
