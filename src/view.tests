@@ -211,6 +211,32 @@ test "Space in a window that's too small doesn't skip the instructions or fix th
   expect player.place_of("anchor") == (14, 34)
 }
 
+// Returns a player on the first of two pages.
+fn Player.in_phase(phase: game.Phase) -> Player {
+  var player = Player.new("a\n\n".repeat(8))
+  if phase != :ready { player.press(" ") }
+  if phase == :paused { player.press("p") }
+  if phase == :scored { _ = player.read_words(7) }
+  expect player.app.game.phase == phase
+  player
+}
+
+test "while the game is out of sight, only the keys that the notice names do anything" {
+  var player = Player.in_phase(each(game.Phase.all))
+  (columns, rows) = each((71, 21), (200, 20))
+  player.resize(columns, rows)
+  named = if player.screen().contains("R restarts") { "qQrR" } else { "qQ" }
+  before = player.app.game
+  for code in 1..128 {
+    key = "{Char(u8(code))}"
+    if not "{named}\x03\x1a".contains(key) { player.press(key) }
+    expect player.app.game == before
+  }
+
+  player.press("q")
+  expect player.session.has_quit()
+}
+
 // Returns the rows of a terminal that draws each of some characters as a stand-in, which needn't be
 // as wide as Unicode's tables say that the character is.
 fn Player.odd_screen(edit self, stand_ins: [(Text, Text)]) -> List<Text> {
