@@ -27,4 +27,5 @@
 - The clock is shown rounded down to a tenth of a second, but a speed is worked out from the exact ticks.
 - The words are hidden whenever the clock is stopped.
 - The page is centered until its clock starts, and then stays put. If the window shrinks past it, the game pauses until it's enlarged or the page is restarted.
+- While the window is too small, only Q works, and R if a page has been started but not finished.
 - Reading a page again replaces its score. The total, which is printed on leaving, has only the finished pages.

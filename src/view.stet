@@ -2,7 +2,7 @@
 import extra/term_ui as ui
 import extra/tui { Key, Style }
 import ./eye { Move }
-import ./game { Game }
+import ./game { Game, Phase }
 import ./reading { is_one_look, is_one_tick, tick_time }
 import ./stage
 import ./steady
@@ -19,8 +19,9 @@ table move_for(key: Key) -> Move? {
   else                 => none
 }
 
-// `origin` is the column and row of the stage's top left corner in the window.
-pub type App { pub readonly game: Game, origin: (Size, Size) = (0, 0) }
+// `origin` is the column and row of the stage's top left corner in the window. `is_cut_off` means
+// that the stage doesn't fit there, and a notice is shown in its place.
+pub type App { pub readonly game: Game, origin: (Size, Size) = (0, 0), is_cut_off: Bool = false }
 
 pub fn App.new(take game: Game) -> App { App { game } }
 
@@ -51,7 +52,8 @@ pub fn show(edit app: App) {
     claim press.calls.size <= 1
 
     :key(key, :plain) = event else return false
-    press(edit app.game, if key is :char(char) { :char(char.lower_ascii()) } else { key })
+    lower: Key = if key is :char(char) { :char(char.lower_ascii()) } else { key }
+    if not app.is_cut_off or is_on_notice(lower, app.game.phase) { press(edit app.game, lower) }
     true
   })
 
@@ -79,13 +81,17 @@ fn draw(edit app: App, window_columns: Size, window_rows: Size) {
 
   (column, row) = app.origin
   (columns, rows) = (column + stage.columns, row + stage.rows)
-  if window_columns >= columns and window_rows >= rows {
-    return steady.show(column, row, stage.draw(app.game))
-  }
+  app.is_cut_off = window_columns < columns or window_rows < rows
+  if not app.is_cut_off { return steady.show(column, row, stage.draw(app.game)) }
 
   app.game.pause()
   ui.label("Enlarge the window to {columns} by {rows}.", style: Style { bold: true })
   ui.label(if app.game.phase == :paused { "R restarts the page. Q quits." } else { "Q quits." })
+}
+
+// Any other key would start or turn a page that the player can't see.
+fn is_on_notice(key: Key, phase: Phase) -> Bool {
+  key == :char('q') or (key == :char('r') and phase == :paused)
 }
 
 // Q is beside W and A, so during play it only pauses. And Space doesn't turn the page, or one press

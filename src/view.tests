@@ -212,7 +212,7 @@ test "Space in a window that's too small doesn't skip the instructions or fix th
 }
 
 // Returns a player on the first of two pages.
-fn Player.in_phase(phase: game.Phase) -> Player {
+fn Player.in_phase(phase: Phase) -> Player {
   var player = Player.new("a\n\n".repeat(8))
   if phase != :ready { player.press(" ") }
   if phase == :paused { player.press("p") }
@@ -222,7 +222,7 @@ fn Player.in_phase(phase: game.Phase) -> Player {
 }
 
 test "while the game is out of sight, only the keys that the notice names do anything" {
-  var player = Player.in_phase(each(game.Phase.all))
+  var player = Player.in_phase(each(Phase.all))
   (columns, rows) = each((71, 21), (200, 20))
   player.resize(columns, rows)
   named = if player.screen().contains("R restarts") { "qQrR" } else { "qQ" }
