@@ -211,6 +211,12 @@ test "Space in a window that's too small doesn't skip the instructions or fix th
   expect player.place_of("anchor") == (14, 34)
 }
 
+test "a window that's wide but short is asked for no more than the game needs" {
+  var player = Player.new("anchor chain")
+  player.resize(200, 15)
+  expect player.screen().lines()[0] == "Enlarge the window to 72 by 21."
+}
+
 // Returns a player on the first of two pages.
 fn Player.in_phase(phase: Phase) -> Player {
   var player = Player.new("a\n\n".repeat(8))
