@@ -243,6 +243,26 @@ test "while the game is out of sight, only the keys that the notice names do any
   expect player.session.has_quit()
 }
 
+test "the notice names the smallest window that brings the game back" (
+  phase: Phase,
+  columns: u8,
+  rows: u8,
+) {
+  var player = Player.in_phase(phase)
+
+  // This leaves room to read the notice.
+  player.resize(40 + Int(columns) % 64, 1 + Int(rows) % 40)
+  screen = player.screen()
+  if screen.contains("Page 1") { return }
+
+  numbers = screen.words().filter_map(word => word.trim_suffix(".").to_int())
+  [wide, high] = numbers else panic("the notice names a size")
+  for (fewer_columns, fewer_rows) in [(1, 0), (0, 1), (0, 0)] {
+    player.resize(wide - fewer_columns, high - fewer_rows)
+    expect player.screen().contains("Page 1") == (fewer_columns + fewer_rows == 0)
+  }
+}
+
 // Returns the rows of a terminal that draws each of some characters as a stand-in, which needn't be
 // as wide as Unicode's tables say that the character is.
 fn Player.odd_screen(edit self, stand_ins: [(Text, Text)]) -> List<Text> {
