@@ -76,7 +76,8 @@ fn draw(edit app: App, window_columns: Size, window_rows: Size) {
   }
 
   if app.game.phase is :ready | :scored {
-    app.origin = (max(window_columns - stage.columns, 0) / 2, max(window_rows - stage.rows, 0) / 2)
+    (across, down) = (window_columns - stage.columns, window_rows - stage.rows)
+    app.origin = if across >= 0 and down >= 0 { (across / 2, down / 2) } else { (0, 0) }
   }
 
   (column, row) = app.origin
