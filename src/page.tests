@@ -60,6 +60,11 @@ test "a line of the longest emoji is one word, but endless accents end one" {
   expect all_words("e{"\u{301}".repeat(5000)}x") == ["e{"\u{301}".repeat(1023)}", "x"]
 }
 
+test "a word that has too many bytes is cut between its letters" {
+  letter = "e{"\u{301}".repeat(30)}"
+  expect all_words(letter.repeat(40)) == [letter.repeat(33), letter.repeat(7)]
+}
+
 test "a character that Unicode joins to the space beside it is kept" {
   // These are a skin tone, a Thai vowel, a Hindi vowel sign and a Malayalam letter.
   odd = each("\u{1f3fb}", "\u{e33}", "\u{93e}", "\u{d4e}")
