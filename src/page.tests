@@ -146,6 +146,14 @@ test "no mix of odd characters loses or repeats one" (scraps: List<Scrap>) {
   for page in all_pages(text) { expect_tidy(page) }
 }
 
+test "every letter is kept whole, with all of its accents" (pieces: List<(Sample, u8)>) {
+  word = pieces.map(((sample, accents)) => sample.text + "\u{301}".repeat(Int(accents))).join("")
+  text = word.repeat(5)
+  expect all_words(text).flat_map(letters) == letters(text)
+}
+
+fn letters(text: Str) -> List<Text> { unicode.graphemes(text).map(letter => copy letter) }
+
 test "plain text has the same words as it has between its spaces" (bytes: List<u8>) {
   ascii = bytes.map(byte => if byte % 5 == 0 { " " } else { "{Char(33 + byte % 94)}" })
   text = "{ascii.first_items(52).join("")} ".repeat(30)
