@@ -21,7 +21,7 @@
 - Page N has N specks, up to six. They start each page at rest in the top margin, and nothing is random.
 - The haze around a speck hides nothing.
 - A page has seven lines of 52 columns in any window. Text is refilled, and a blank line starts a new line.
-- A word is whatever lies between spaces, control characters or invisible characters. One that's wider than a line, or longer than 2,048 bytes, is cut into several. It's cut between letters, unless one letter alone is too wide.
+- A word is whatever lies between spaces, control characters or invisible characters. One that's wider than a line, or longer than 2,048 bytes, is cut into several. It's cut between letters, unless one letter alone is too wide or too long, and then it may lose accents.
 - Each letter has the columns that Unicode's tables give it. If a terminal draws it narrower, there's a gap after it. If wider, as some East Asian settings do with é, ’ and a speck's ▓, the next letter may wipe it out.
 - A file is read as UTF-8, or as UTF-16 if it has that byte-order mark. Bytes that can't be decoded show as �. A file that has a NUL or no words is refused with exit code 1, and so is a `--page` past its end.
 - The clock is shown rounded down to a tenth of a second, but a speed is worked out from the exact ticks.

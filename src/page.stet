@@ -106,7 +106,7 @@ fn first_token(text: Str) -> Token? {
   start = gap_size(text)
   if start == text.size { return none }
 
-  (size, width) = measure_word(text[start..].first_bytes(max_word_bytes))
+  (size, width) = measure_word(text[start..])
   word = text[start..start + size]
   proof utf8_chars_cut(text[..start + size], start)
   Token { text: word, width, size: start + size, starts_paragraph: has_blank_line(text[..start]) }
@@ -133,13 +133,17 @@ fn gap_size(text: Str) -> Size {
 const max_word_bytes = 2048
 
 // Returns the bytes and the columns of the word that the text begins with. A word that's wider
-// than a line is cut, and the rest of it is the next word.
+// than a line, or has too many bytes, is cut, and the rest of it is the next word.
 fn measure_word(text: Str) -> (Size, Width) {
   claim if not text.is_empty() { result.0 > 0 }
 
+  // One more character, of up to four bytes, shows whether a letter goes on past the limit.
   var size = 0, width = 0
-  for grapheme in unicode.graphemes(text) {
-    letter = before_gap(grapheme)  // A few characters are joined to the space after them.
+  for grapheme in unicode.graphemes(text.first_bytes(max_word_bytes + 4)) {
+    // A few characters are joined to the space after them.
+    letter = before_gap(grapheme).first_bytes(max_word_bytes)
+    if size + letter.size > max_word_bytes { break }
+
     letter_width = tui.display_width(letter)
     if letter_width == 0 or width + letter_width > field.text_columns { break }
     size += letter.size

@@ -46,5 +46,5 @@ prose = b"The eye turns in a flash, and the jelly comes round after it.\n"
 play("far into a long book", prose * (64 * MEGABYTE // len(prose)), "--page", "10000")
 play("one endless word", b"m" * (64 * MEGABYTE))
 play("two words far apart", b"near" + b" " * (8 * MEGABYTE) + b"far")
-play("far into an endlessly wide letter", "\u1100".encode() * MEGABYTE, "--page", "1000")
+play("far into an endlessly wide letter", "\u1100".encode() * MEGABYTE, "--page", "8000")
 play("a letter with endless accents", ("e" + "\u0301" * MEGABYTE + " next").encode())
