@@ -5,6 +5,11 @@
 - **Must the ticks on a word be consecutive?** We say yes. Looking away, or one covered letter, starts the word again.
 - **Is there a time limit?** We say no. The clock counts up, and the score is the reading speed.
 - **Does every page add a speck?** We stop at six, since a long book would otherwise be unreadable.
+- **Should a finished page keep its score until a new try is finished?** We drop it at R, so R and then Q on the results leaves that page out of the total.
+- **What's a word in Chinese, Japanese or Thai?** We split only at spaces, so a whole line is one word, and speeds come out at a few dozen a minute or less. It could be split into shorter pieces.
+- **Should a sign that has no width be shown?** We drop an accent that stands alone, and the Arabic signs that go around a number, such as ۝. They could be given a column of their own.
+- **Which matters more on a terminal that draws é or ’ two columns wide: still text, or every letter?** SPEC.md says that the text never shifts, so we keep the columns, and such a letter may be lost from sight.
+- **Should part of a tick count?** We say no, so a pause forgets it, and any number of moves can fit between two ticks. Holding P shows the words in flashes with the clock stopped, though none counts. A macro that glances a hundred times within a tick throws the specks clear of the whole page.
 
 ## Rules that must always hold
 1. Words count one at a time, in order. I can't skip one, and I never lose one that I've read.

@@ -31,18 +31,20 @@ The numbers are those of the rules in NOTES.md. The proofs hold for every state 
 4. **Still text.** No tick, eye movement or pause changes where a word is on the page, and the page stays at one place in the window while it's being read. A word's letters are drawn side by side from its own place. If the window cuts the game off, drawing it pauses the clock.
 5. **What you see.** The specks are drawn after all of the words, on just the cells that they cover, by the same test that holds a word up. A word is drawn underlined just if it's due, and a bar is drawn with `~` just if its word is due and hidden. The page is drawn just while the clock runs.
 6. **The whole file.** A page has every character that can be seen from where it starts to where it ends, once and in order. The first page starts at the top of the text, the next where that one ends, and there's no next only if nothing that can be seen is left. A UTF-8 file is decoded unchanged. Words never overlap or reach into a margin. From any state, a glance, a step and a long enough wait read the word that's due, so a page can always be finished.
-7. **Speed.** A speed is words over time, rounded down. The status line works out a speed or a time only from this page's words and ticks. The total has each finished page once, with its last try. The time behind a speck counts just the ticks spent on the word that's due while it was hidden.
+7. **Speed.** A speed is words over time, rounded down. The status line works out a speed or a time only from this page's words and ticks. The total has each finished page once, and restarting a page takes it out until it's finished again. The time behind a speck counts just the ticks spent on the word that's due while it was hidden.
 
 ### Where the proofs stop
-- "Covered" means what `Speck.covers` says, and a character "can be seen" if Unicode's tables give it a width and it isn't a space or a control character.
+- "Covered" means what `Speck.covers` says, and a character "can be seen" if Unicode's tables give it a width and it isn't a space or a control character. That leaves out accents and vowel marks that sit on another letter.
 - The claims on drawing are about the calls that put text in a frame. They don't say that nothing is drawn over it later, or what a terminal shows.
 - The claims on keys and the timer trust extra/term_ui to deliver them. Those on a key take the table of keys as it is.
 
 ## What's only tested
 - Where one word ends and the next begins, how wide it is, and where lines and pages break.
+- That each letter keeps its accents and vowel marks.
 - That `--page N` opens the page that turning would reach, and how UTF-16 and damaged files are decoded.
 - The exact strength of a push, and the shapes of the blot and the ring. The other four shapes are only tested for their reach.
 - Which key makes which move, and where Up and Down land.
+- That the page is centered, which keys work in a window that's too small, and what size the game then asks for.
 - The finished screen: each word's letters, colors and bar against the rules, and the numbers on the status line, the results card and the line that's printed on leaving.
 - That the window shows each cell that was drawn, and in the same column on a terminal that has other widths for some letters.
 - That sharp glances beat both waiting and lingering, on each page of the essay.
