@@ -6,7 +6,7 @@ A reading game for the terminal. Read a page against the clock while a floater d
     tmp/main README.md           # any text file
     tmp/main --page 4            # begin at a later page, with more specks
 
-It needs a window of at least 72 by 21, and saves nothing.
+It needs a window of at least 72 by 21, and saves nothing. Words are split only at spaces, so speeds mean little for text that's written without them, such as Chinese, Japanese or Thai.
 
 ## How to play
 Rest on the underlined word until the bar below it fills, and then move on. If the bar shows `~`, a speck covers a letter. If it shows `×`, you've run ahead and have to go back.
