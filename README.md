@@ -20,6 +20,8 @@ Rest on the underlined word until the bar below it fills, and then move on. If t
 | Esc, P or Q | Pause. From there, Space goes on, R restarts the page and Q quits |
 | Enter, R | After a page, turn it or read it again |
 
+The total of the pages that you've finished is printed when you leave. If you read a page again, it keeps its score until the new try is finished, and then that one counts, even if it's slower.
+
 A glance throws the specks after your gaze. Come back at once and they sail on without you, but linger and you'll drag them home again. A far margin flings harder than a near one. You can also wait for a speck to sink past, but the clock is running.
 
 ## What's proved
@@ -31,7 +33,8 @@ The numbers are those of the rules in NOTES.md. The proofs hold for every state 
 4. **Still text.** No tick, eye movement or pause changes where a word is on the page, and the page stays at one place in the window while it's being read. A word's letters are drawn side by side from its own place. If the window cuts the game off, drawing it pauses the clock.
 5. **What you see.** The specks are drawn after all of the words, on just the cells that they cover, by the same test that holds a word up. A word is drawn underlined just if it's due, and a bar is drawn with `~` just if its word is due and hidden. The page is drawn just while the clock runs.
 6. **The whole file.** A page has every character that can be seen from where it starts to where it ends, once and in order. The first page starts at the top of the text, the next where that one ends, and there's no next only if nothing that can be seen is left. A UTF-8 file is decoded unchanged. Words never overlap or reach into a margin. From any state, a glance, a step and a long enough wait read the word that's due, so a page can always be finished.
-7. **Speed.** A speed is words over time, rounded down. The status line works out a speed or a time only from this page's words and ticks. The total has each finished page once, and restarting a page takes it out until it's finished again. The time behind a speck counts just the ticks spent on the word that's due while it was hidden.
+7. **Speed.** A speed is words over time, rounded down. The status line works out a speed or a time only from this page's words and ticks. The time behind a speck counts just the ticks spent on the word that's due while it was hidden.
+8. **The total.** Finishing a try makes the total the earlier pages plus that try, whatever was finished before on this page. Nothing else changes it: not a restart, an unfinished try or turning the page. It never loses a word, or has part of a page.
 
 ### Where the proofs stop
 - "Covered" means what `Speck.covers` says, and a character "can be seen" if Unicode's tables give it a width and it isn't a space or a control character. That leaves out accents and vowel marks that sit on another letter.

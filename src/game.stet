@@ -8,17 +8,22 @@ import ./speck { Kind }
 // The clock runs, and the words can be seen, only while `playing`.
 pub type Phase = ready | playing | paused | scored
 
-// `earlier` adds up the pages that were finished before this one.
+// `earlier` adds up the pages that were finished before this one. `latest_try` is the latest try at
+// this one that was finished, and is empty until there's been one.
 pub type Game {
   text: Frozen<Text>,
   pub readonly page_number: PageNumber,
   pub readonly reading: Reading,
   pub readonly next_page: Page?,
   pub readonly phase: Phase = :ready,
-  earlier: Score = Score {},
+  pub readonly earlier: Score = Score {},
+  latest_try: Score = Score {},
 }
   // A page gets its score when all of it has been read, and no sooner.
   claim (@phase == :scored) == @reading.is_finished()
+  // A finished try replaces the one before it, and no part of a page ever counts.
+  claim if @reading.is_finished() { @latest_try == Score.of(@reading) }
+  claim @latest_try == Score {} or @latest_try.words == @reading.page.words.size
   // The next page takes up the text just where this one ends.
   claim @next_page == Page.at(@text.value, @reading.page.end)
   // Page N has N specks, up to six.
@@ -31,6 +36,9 @@ pub type Game {
   }
   // Only a tick or an eye movement changes the page that's being read.
   claim every method except [tick, move_eye, turn_page, restart_page] { @reading == old @reading }
+  // Only finishing a try changes the total, and that never takes words out of it.
+  claim every method except [tick] { @total() == (old self).total() }
+  claim every method { @words_in_total() >= (old self).words_in_total() }
 
 pub type PageNumber = Int where it >= 1, "must be 1 or more"
 
@@ -93,41 +101,47 @@ pub fn Game.tick(edit self) {
     self == old self
   }
 
+  claim if not @reading.is_finished() { @total() == (old self).total() }
+
   if @phase != :playing { return }
   @reading.tick()
-  if @reading.is_finished() { @phase = :scored }
+  if @reading.is_finished() {
+    @phase = :scored
+    @latest_try = Score.of(@reading)
+  }
 }
 
 pub fn Game.turn_page(edit self) {
   // A page can't be left unfinished, and a finished one leads to the next, if there is one.
   claim if (old @reading).is_finished() and old @next_page is some(page) {
-    @is_at_start_of(page) and @page_number == old @page_number + 1
+    @is_at_start_of(page)
+      and @page_number == old @page_number + 1
+      and @earlier == (old self).total()
   } else {
     self == old self
   }
-
-  claim @total() == (old self).total()
 
   if @phase == :scored and @next_page is some(page) {
     self = open(@text, @page_number + 1, page, @total())
   }
 }
 
-// This try is forgotten, so a page counts in the total only once.
+// Begins a new try. If one was finished, it stays in the total for now.
 pub fn Game.restart_page(edit self) {
   claim @is_at_start_of(old @reading.page)
 
-  self = open(@text, @page_number, @reading.page, @earlier)
+  self = Game { ..open(@text, @page_number, @reading.page, @earlier), latest_try: @latest_try }
 }
 
-// Adds up the pages that have been finished.
+// Adds up the pages that have been finished, each by its latest finished try.
 pub fn Game.total(self) -> Score {
+  claim result.words == @words_in_total() and result.ticks == @earlier.ticks + @latest_try.ticks
   claim if @reading.is_finished() {
     result.words == @earlier.words + @reading.page.words.size
       and result.ticks == @earlier.ticks + @reading.ticks
-  } else {
-    result == @earlier
   }
 
-  if @phase == :scored { @earlier.plus(Score.of(@reading)) } else { @earlier }
+  @earlier.plus(@latest_try)
 }
+
+spec fn Game.words_in_total(self) -> Int { @earlier.words + @latest_try.words }

@@ -49,10 +49,49 @@ test "the total has each finished page once, with its last try" {
   game.move_eye(:glance(:left))
   for _ in 0..500 { game.tick() }
   game.read_page()
+  slow_ticks = game.reading.ticks
   game.restart_page()
-  expect game.total() == Score { words: 7, ticks: first_ticks } and game.page_number == 2
+  expect game.total() == Score { words: 14, ticks: first_ticks + slow_ticks }
+  expect game.page_number == 2
 
   game.read_page()
   expect game.reading.ticks < 500
   expect game.total() == Score { words: 14, ticks: first_ticks + game.reading.ticks }
+}
+
+type Step = finish | read_part(u8) | dawdle(u8) | pause | restart | turn
+
+test "the total agrees with a list of each page's latest finished try" (steps: List<Step>) {
+  var game = game_of(3), finished = Map<Int, Int>(), page_number = 1, is_finished = false
+  for step in steps.first_items(30) {
+    match step {
+      :finish => game.read_page()
+      :read_part(ticks) => {
+        game.start()
+        for _ in 0..ticks % 40 {
+          if game.reading.due_word() is some(word) and not word.has(game.reading.gaze) {
+            game.move_eye(:forward)
+          }
+
+          game.tick()
+        }
+      }
+      :dawdle(ticks) => {
+        game.start()
+        game.move_eye(:glance(:left))
+        for _ in 0..ticks { game.tick() }
+      }
+      :pause => game.pause()
+      :restart => game.restart_page()
+      :turn => {
+        game.turn_page()
+        if is_finished and page_number < 3 { page_number += 1 }
+      }
+    }
+
+    expect game.page_number == page_number
+    is_finished = game.reading.words_read == 7
+    if is_finished { finished[page_number] = game.reading.ticks }
+    expect game.total() == Score { words: 7 * finished.size, ticks: finished.values().sum() }
+  }
 }

@@ -21,7 +21,7 @@ pub fn draw(game: Game) -> Frame {
   specks = game.reading.specks
   middle = match game.phase {
     :ready =>
-      paint.card(specks, if game.total().words == 0 { instructions() } else { next_up(game) })
+      paint.card(specks, if game.earlier.words == 0 { instructions() } else { next_up(game) })
     :playing => paint.page(game.reading)
     :paused => paint.card(specks, [:title("Paused"), :blank, :prompt("Press Space to go on")])
     :scored => paint.card(specks, results(game))

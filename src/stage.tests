@@ -81,6 +81,18 @@ test "reading a page again shows only the new try" {
   expect not player.screen().contains("In all")
 }
 
+test "a new try begins with the same screen as the first did" {
+  var game = Game.new("word\n\n".repeat(7 * 3), each(1, 2))
+  for _ in 0..2 {
+    first = draw(game).text()
+    patience.finish_page(edit game)
+    game.restart_page()
+    expect draw(game).text() == first
+    patience.finish_page(edit game)
+    game.turn_page()
+  }
+}
+
 test "the card before each page names the speck that it adds" {
   var game = Player.new().game
   for news in [
