@@ -2,6 +2,7 @@
 import sockets { FakeSignals }
 import system { FakeDisk, FakeEnv, FakeLog, FakeStdin, FakeStdout }
 import unix { FakeTerminal }
+import extra/tui
 
 fn disk_with_book() -> FakeDisk {
   var disk = FakeDisk.new()
@@ -89,4 +90,89 @@ test "with no file there's an essay, which has a page for each speck" {
   Stdin.after(2s, "qq")
   expect main() == 0 and Stdout.out.contains("Page 6")
   expect not Stdout.out.contains("You read")
+}
+
+// Plays a file whose first page has seven words and whose second has one, and returns the exit
+// code. There are ten keys a second, and a dot stands for no key.
+fn play_eight(keys: Str) -> u8 {
+  run_as_written()
+  Fs.files["book.txt"] = copy "a\n\n".repeat(8).bytes
+  for beat, key in keys.bytes {
+    if key != '.' { Stdin.after(1s + 100ms * beat, [key]) }
+  }
+
+  // If the keys don't end the game, this does, and the test fails on the exit code or the signal.
+  Signals.after(2s + 100ms * keys.size, :term)
+  main()
+}
+
+// These start a page and read it. A word takes 160 ms, and the glance throws the speck clear.
+const three_words = " .d. ..... ."
+const first_page = three_words + " . . . ."
+const second_page = " ."
+
+// What the first of those pages comes to.
+const first_try = "7 words in 0:01.9, at 214 a minute"
+
+// Returns each screen that the terminal was sent, in order.
+fn screens() -> List<Text> {
+  end_of_update = "\x1b[?2026l"
+  var pane = tui.Pane.new(80, 24, 0)
+  Stdout.out.utf8_lossy().split_text(end_of_update).map(update => {
+    _ = pane.push(update + end_of_update)
+    pane.frame(0).text()
+  })
+}
+
+// Returns the last screen of results, and all of the screens after it.
+fn last_results() -> (Text, List<Text>) {
+  shown = screens()
+  at = shown.find_last_where(screen => screen.contains("behind a speck")) else panic("no results")
+  (shown[at], copy shown[at + 1..])
+}
+
+fn has_printed(total: Str) -> Bool { Stdout.out.ends_with("You read {total}.\n") }
+
+test "a finished page is still in the total after R and Q" {
+  expect play_eight("{first_page}rq") == 0 and Signals.exit_signal is none
+  (results, later) = last_results()
+  expect results.contains("7 words in 0:01.9") and results.contains("214 words a minute")
+  expect ["Rest on each word", "0 of 7 words", "0:00.0"].all(text => later[0].contains(text))
+  expect has_printed(first_try)
+}
+
+test "an unfinished try at the second page leaves both in the total, after Ctrl-C" {
+  expect play_eight("{first_page}\r{second_page}r pr\x03") == 130
+  (results, later) = last_results()
+  expect results.contains("In all, 8 words in 0:02.1, at 226 a minute")
+  expect later.any(screen => screen.contains("Paused") and screen.contains("0 of 1 word"))
+  expect has_printed("8 words in 0:02.1, at 226 a minute")
+}
+
+test "a slower try replaces a faster one" {
+  in_margin = "d" + ".".repeat(49)
+  expect play_eight("{first_page}r {in_margin}{first_page}q") == 0 and Signals.exit_signal is none
+  (results, _) = last_results()
+  expect results.contains("7 words in 0:07.0") and results.contains("59 words a minute")
+  expect not results.contains("In all")
+  expect has_printed("7 words in 0:07.0, at 59 a minute")
+}
+
+test "Enter after R starts the same page, and the words of that try add nothing" {
+  expect play_eight("{first_page}r\r{three_words[1..]}qq") == 0 and Signals.exit_signal is none
+  (_, later) = last_results()
+  expect later.any(screen => screen.contains("Paused") and screen.contains("3 of 7 words"))
+  expect not later.any(screen => screen.contains("Page 2"))
+  expect has_printed(first_try)
+}
+
+test "an unfinished try adds nothing, however often it's restarted and however it's left" {
+  (leave, code) = each(("qq", 0), ("\x03", 130), ("p\x03", 130), ("prq", 0))
+  expect play_eight("{first_page}r{three_words}pr{three_words}{leave}") == code
+  expect Signals.exit_signal is none and has_printed(first_try)
+}
+
+test "a finished page is still in the total after SIGTERM ends a new try" {
+  _ = play_eight("{first_page}r{three_words}")
+  expect Signals.exit_signal == :term and has_printed(first_try)
 }
