@@ -170,6 +170,40 @@ fn Player.place_of(edit self, text: Str) -> (Int, Int)? {
   none
 }
 
+test "the text stays in its place in a large window, through every glance" {
+  var player = Player.new("anchor chain")
+  player.resize(120, 41)
+  for key in " w a s d wasd ".chars {
+    player.press("{key}")
+    expect player.place_of("chain") == (14, 41)
+  }
+}
+
+const essay: [u8] = embed "sample.txt"
+
+test "the essay stays in its place in a large window, as a speck comes to hold up a word" {
+  var player = Player.new(essay.utf8_lossy())
+  player.resize(120, 41)
+  player.press(" ")
+  expect player.place_of("Look at a clear sky") == (14, 34)
+  first = player.screen().lines().map(line => line.char_list())
+  while not player.screen().contains("~") {
+    before = player.app.game.reading.words_read
+    player.wait(1)
+    if player.app.game.reading.words_read > before { player.press(" ") }
+    expect player.app.game.phase == :playing
+
+    // These are the rows between the status line and the keys.
+    for row, line in player.screen().lines() {
+      for column, char in line.char_list() {
+        if 11 <= row < 30 and not " ▓━·~".char_list().has(char) {
+          expect first[row][column] == char
+        }
+      }
+    }
+  }
+}
+
 test "no resize shifts the text, and the clock stops if it doesn't fit" (columns: u8, rows: u8) {
   var player = Player.new("anchor chain")
   player.session.resize((80, 25))
@@ -319,16 +353,78 @@ test "each letter and speck is in its own column, however wide a terminal draws 
   }
 }
 
+// Expects the window to have each cell of the stage, with its style, and nothing else.
+fn Player.expect_stage_at(edit self, column: Size, row: Size) {
+  shown = @frame()
+  var meant = tui.Frame.new((shown.columns, shown.rows))
+  meant.put_frame(column, row, stage.draw(@app.game))
+  expect shown.runs() == meant.runs()
+}
+
+const odd_text = "飛蚊症 स्त्री 🇬🇧🇬🇧 👩‍🔬 \u{1f3fb} \u{93e} cafe\u{301} "
+
 test "the window shows each cell of the stage, with its style" (
   text: Text,
   moves: List<(Press, u8)>,
 ) {
-  var player = Player.started("{text} 飛蚊症 स्त्री 🇬🇧🇬🇧 👩‍🔬 \u{1f3fb} \u{93e} cafe\u{301} ".repeat(9))
+  var player = Player.started("{text} {odd_text}".repeat(9))
   for (move, ticks) in moves.first_items(8) {
     player.press(move.keys)
     for _ in 0..ticks % 16 { player.app.game.tick() }
     expect player.frame().runs() == stage.draw(player.app.game).runs()
   }
+}
+
+// How much larger than the stage a window is.
+data Spare { columns: u8, rows: u8 }
+
+test "the stage stays where its page began, in any window and after any moves or resizes" (
+  text: Text,
+  spare: Spare,
+  moves: List<(Press, u8, Spare?)>,
+) {
+  var player = Player.new("{text} {odd_text}".repeat(9))
+  var across = Int(spare.columns), down = Int(spare.rows), origin = (across / 2, down / 2)
+  player.resize(72 + across, 21 + down)
+  player.press(" ")
+  player.expect_stage_at(origin.0, origin.1)
+  for (move, ticks, room) in moves.first_items(8) {
+    // The window may shrink as far as the stage's edges.
+    if room is some(more) {
+      (across, down) = (origin.0 + more.columns, origin.1 + more.rows)
+      player.resize(72 + across, 21 + down)
+    }
+
+    // Between pages, it's centered again.
+    if player.app.game.phase is :ready | :scored { origin = (across / 2, down / 2) }
+    player.press(move.keys)
+    for _ in 0..ticks % 16 { player.app.game.tick() }
+    if player.app.game.phase is :ready | :scored { origin = (across / 2, down / 2) }
+    player.expect_stage_at(origin.0, origin.1)
+  }
+}
+
+test "the stage stays in its place with each mark, card and speck that the game can show" {
+  (columns, rows) =
+    each((72, 21), (73, 22), (74, 21), (72, 23), (120, 41), (1001, 24), (80, 301), (400, 120))
+  game = Game.new("a\n\n".repeat(7 * 5) + "floaters everywhere and always", 6)
+  var player = Player { app: App.new(game), session: ui.Session.new((columns, rows)) }, seen = ""
+  (column, row) = ((columns - 72) / 2, (rows - 21) / 2)
+  player.expect_stage_at(column, row)
+  for key in "  w a s d pr ".chars {
+    player.press("{key}")
+    player.expect_stage_at(column, row)
+    seen.add(stage.draw(player.app.game).text())
+  }
+
+  while player.app.game.reading.due_word() is some(due) {
+    if not due.has(player.app.game.reading.gaze) { player.press(" ") }
+    for _ in 0..6 { player.app.game.tick() }
+    player.expect_stage_at(column, row)
+    seen.add(stage.draw(player.app.game).text())
+  }
+
+  expect ["(o)", "×", "·", "━", "~", "▓", "Paused", "The end"].all(mark => seen.contains(mark))
 }
 
 table Press | keys: Str {
