@@ -30,7 +30,7 @@ The numbers are those of the rules in NOTES.md. The proofs hold for every state 
 1. **Order.** Words count one at a time and in order. None is lost unless you restart the page, and a page can't be turned until all of it has been read.
 2. **Time.** A word counts exactly when it has had all of its ticks in a row, in focus and with no letter covered. That's 3 ticks, and one more for every two columns. No way of playing gets the words for less than their full time on the clock.
 3. **Specks.** On each tick, a speck moves by just its velocity and its steady sinking, and its own drag takes the same share of its speed across and down. Moving the eye changes only its velocity: along the way that the eye mostly went, it's pushed after the eye, and no push is out of proportion to the movement. An eye that stays still pushes nothing. During play the eye moves only for a key, and the clock only for its 40 ms timer. In a pause, the clock, the eye and the specks stand still.
-4. **Still text.** No tick, eye movement or pause changes where a word is on the page, and the page stays at one place in the window while it's being read. A word's letters are drawn side by side from its own place. If the window cuts the game off, drawing it pauses the clock.
+4. **Still text.** No tick, eye movement or pause changes where a word is on the page, and a word's letters are drawn side by side from its own place. While a page is being read, the game asks term_ui for the same room above it and to its left, in a window of any size and whatever is showing. It hands over each line that it drew, in order and one row high, and nothing else that could push them aside. If the window cuts the game off, drawing it pauses the clock.
 5. **What you see.** The specks are drawn after all of the words, on just the cells that they cover, by the same test that holds a word up. A word is drawn underlined just if it's due, and a bar is drawn with `~` just if its word is due and hidden. The page is drawn just while the clock runs.
 6. **The whole file.** A page has every character that can be seen from where it starts to where it ends, once and in order. The first page starts at the top of the text, the next where that one ends, and there's no next only if nothing that can be seen is left. A UTF-8 file is decoded unchanged. Words never overlap or reach into a margin. From any state, a glance, a step and a long enough wait read the word that's due, so a page can always be finished.
 7. **Speed.** A speed is words over time, rounded down. The status line works out a speed or a time only from this page's words and ticks. The time behind a speck counts just the ticks spent on the word that's due while it was hidden.
@@ -39,6 +39,7 @@ The numbers are those of the rules in NOTES.md. The proofs hold for every state 
 ### Where the proofs stop
 - "Covered" means what `Speck.covers` says, and a character "can be seen" if Unicode's tables give it a width and it isn't a space or a control character. That leaves out accents and vowel marks that sit on another letter.
 - The claims on drawing are about the calls that put text in a frame. They don't say that nothing is drawn over it later, or what a terminal shows.
+- The claims on the text's place end at the calls to term_ui. They don't cover how it lays those out, or how a line is cut into pieces for it. So that the text stays still in the window itself is tested, and not proved.
 - The claims on keys and the timer trust extra/term_ui to deliver them. Those on a key take the table of keys as it is.
 
 ## What's only tested

@@ -24,6 +24,10 @@ Options is cli.Cli { file as "FILE", page as "-p --page N" }
 claim never uses Game.tick except [view.show]
 claim never uses Game.move_eye except [view.show]
 
+// Nothing but the view puts anything in the window.
+claim never uses ui.View except [view.show, ui.run]
+claim before view.draw(_, _, _) inside ui.with_size { view.draw never called }
+
 // The view acts on a key only while it handles one from the terminal.
 claim before view.press(_, _) inside ui.intercept_keys { true }
 

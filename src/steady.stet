@@ -3,20 +3,77 @@
 // So each row is cut into elements, and term_ui tells the terminal where each of those begins.
 import unicode
 import extra/term_ui as ui
-import extra/tui { Frame }
+import extra/tui { Frame, Run }
 
 // Shows the frame with its top left corner at this column and row of the space that it's given.
 pub fn show(column: Size, row: Size, frame: Frame) {
-  ui.column(height: :fixed(row), () => {})
-  for runs in frame.runs() {
-    ui.row(height: :fixed(1), () => {
-      ui.row(width: :fixed(column), () => {})
-      for run in runs {
-        for piece in pieces(run.text) {
-          ui.label(piece, style: run.style, width: :fixed(tui.display_width(piece)))
-        }
-      }
-    })
+  // Whatever the frame shows, there's that much room above it, and then each of its lines in
+  // order, all that far from the left.
+  claim never uses ui.View except [skip_rows, show_line]
+  claim before skip_rows(skipped) {
+    skipped == row and skip_rows never called and show_line never called
+  }
+
+  claim before show_line(indent, runs) {
+    skip_rows called and indent == column and frame.runs().get(show_line.calls.size) == runs
+  }
+
+  claim show_line.calls.size == frame.runs().size
+
+  skip_rows(row)
+  for runs in frame.runs() { show_line(column, runs) }
+}
+
+fn skip_rows(rows: Size) {
+  claim never uses ui.View except [ui.column]
+  claim ui.column.calls.size == 1
+  claim before ui.column(_, height, _, padding, _, _) {
+    height == :fixed(rows) and padding == (0, 0)
+  }
+
+  ui.column(height: :fixed(rows), () => {})
+}
+
+fn show_line(indent: Size, runs: [Run]) {
+  // A line takes one row, which holds the indent and then each run in order, with no gaps.
+  claim never uses ui.View except [ui.row, ui.column, show_run]
+  claim ui.row.calls.size == 1 and ui.column.calls.size == 1 and show_run.calls.size == runs.size
+  claim before ui.row(width, height, gap, padding, _, _) {
+    width == :auto
+      and height == :fixed(1)
+      and gap == 0
+      and padding == (0, 0)
+      and ui.column never called
+  }
+
+  claim before ui.column(width, _, _, padding, _, _) {
+    width == :fixed(indent) and padding == (0, 0) and not ui.row returned _
+  }
+
+  claim before show_run(run) {
+    ui.column returned _ and not ui.row returned _ and runs.get(show_run.calls.size) == run
+  }
+
+  ui.row(height: :fixed(1), () => {
+    ui.column(width: :fixed(indent), () => {})
+    for run in runs { show_run(run) }
+  })
+}
+
+fn show_run(run: Run) {
+  // Each piece is shown whole and in order, in just the columns that it needs.
+  claim never uses ui.View except [ui.label]
+  claim ui.label.calls.size == pieces(run.text).size
+  claim before ui.label(text, style, align, width, first_column) {
+    pieces(run.text).get(ui.label.calls.size) == text
+      and style == run.style
+      and width == :fixed(tui.display_width(text))
+      and align == :left
+      and first_column == 0
+  }
+
+  for piece in pieces(run.text) {
+    ui.label(piece, style: run.style, width: :fixed(tui.display_width(piece)))
   }
 }
 

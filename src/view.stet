@@ -48,6 +48,11 @@ pub fn show(edit app: App) {
 
   claim if app.game.phase is :playing | :paused { app.origin == (old app).origin }
 
+  // `draw` has the whole window to itself.
+  claim never uses ui.View except [ui.intercept_keys, ui.every, ui.quit, ui.with_size, draw]
+  claim ui.with_size.calls.size == 1
+  claim before ui.with_size(width, height, _) { width == :fill and height == :fill }
+
   ui.intercept_keys(event => {
     claim press.calls.size <= 1
 
@@ -70,6 +75,14 @@ fn draw(edit app: App, window_columns: Size, window_rows: Size) {
     last steady.show(column, row, _) returned _ and (column, row) == app.origin
   }
 
+  // The stage is shown once, as it was drawn, and nothing else is there to push it aside.
+  claim never uses ui.View except [steady.show, show_notice]
+  claim steady.show.calls.size <= 1 and (steady.show never called or show_notice never called)
+  claim before stage.draw(game) { game == (old app).game }
+  claim before steady.show(_, _, frame) {
+    last stage.draw returned drawn and identical(frame, drawn)
+  }
+
   // The clock never runs on while the stage is cut off.
   claim if app.game.phase == :playing {
     app.origin.0 + stage.columns <= window_columns and app.origin.1 + stage.rows <= window_rows
@@ -86,8 +99,12 @@ fn draw(edit app: App, window_columns: Size, window_rows: Size) {
   if not app.is_cut_off { return steady.show(column, row, stage.draw(app.game)) }
 
   app.game.pause()
+  show_notice(columns, rows, app.game.phase)
+}
+
+fn show_notice(columns: Size, rows: Size, phase: Phase) {
   ui.label("Enlarge the window to {columns} by {rows}.", style: Style { bold: true })
-  ui.label(if app.game.phase == :paused { "R restarts the page. Q quits." } else { "Q quits." })
+  ui.label(if phase == :paused { "R restarts the page. Q quits." } else { "Q quits." })
 }
 
 // Any other key would start or turn a page that the player can't see.
