@@ -46,7 +46,7 @@ The numbers are those of the rules in NOTES.md. The proofs hold for every state 
 - Where one word ends and the next begins, how wide it is, and where lines and pages break.
 - That each letter keeps its accents and vowel marks.
 - That `--page N` opens the page that turning would reach, and how UTF-16 and damaged files are decoded.
-- The exact strength of a push, and the shapes of the blot and the ring. The other four shapes are only tested for their reach.
+- The exact strength of a push, the shape of each speck, and which specks a page has.
 - Which key makes which move, and where Up and Down land.
 - That the page is centered, which keys work in a window that's too small, and what size the game then asks for.
 - The finished screen: each word's letters, colors and bar against the rules, and the numbers on the status line, the results card and the line that's printed on leaving.

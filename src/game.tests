@@ -38,6 +38,18 @@ test "each page adds a speck, up to six" {
   expect game.page_number == 8 and game.phase == :scored and game.next_page is none
 }
 
+test "each page has the specks of the one before, and keeps them when it's restarted" {
+  kinds: List<Kind> = [:blot, :thread, :comma, :ring, :twins, :cobweb]
+  var game = game_of(7)
+  for page_number in 1..=7 {
+    expect game.reading.specks.map(speck => speck.kind) == kinds.first_items(page_number)
+    game.restart_page()
+    game.read_page()
+    expect game.reading.specks.map(speck => speck.kind) == kinds.first_items(page_number)
+    game.turn_page()
+  }
+}
+
 test "the total has each finished page once, with its last try" {
   var game = game_of(2)
   game.read_page()

@@ -91,6 +91,64 @@ test "a speck covers the cells under its beads, and a ring has a hole" {
   expect picture(resting_on(word, :ring)) == ["..#####..", "###...###", "..#####.."]
 }
 
+// A speck that's centered on the `o` covers each `#`. It covers the `o` too, unless it's hollow.
+table drawing(kind: Kind) -> [Str] {
+  :blot   => ["..#####", "###o###", "#####.."]
+  :thread => [".........#.", "#####o#####", ".#........."]
+  :comma  => ["###.", "#o#.", ".###", ".#.."]
+  :ring   => ["..#####..", "###.o.###", "..#####.."]
+  :twins  => [".#.....", "###o.##", ".....#."]
+  :cobweb => ["###..###", "...#o#..", "....##.#", ".......#"]
+}
+
+// Whether a speck's drawing covers the cell that's this many columns and rows from its center.
+fn is_in_drawing(kind: Kind, across: Int, down: Int) -> Bool {
+  lines = drawing(kind)
+  middle = lines[1].find('o') else panic("the center is in the second line")
+  mark = lines.get(1 + down)?.get(middle + across)
+  mark == '#' or (mark == 'o' and kind is not :ring | :twins)
+}
+
+test "each speck covers just the cells of its own shape, wherever it is and however it's moving" {
+  kind = each(Kind.all)
+  place = each(word, Cell { column: 0, row: 0 }, Cell { column: 71, row: 18 })
+  speed = each(0, 5000, -5000)
+  speck = Speck { ..resting_on(place, kind), velocity: Point { x: speed, y: speed } }
+  for row in 0..field.rows {
+    for column in 0..field.columns {
+      expect speck.covers(Cell { column, row })
+        == is_in_drawing(kind, column - place.column, row - place.row)
+    }
+  }
+}
+
+// Returns how many places a speck covers, on a grid of tenths of a column, and the sums of their
+// distances across and down from its center.
+fn area_and_balance(kind: Kind) -> (Int, Int, Int) {
+  var area = 0, across = 0, down = 0
+  for y in -80..=80 {
+    for x in -80..=80 {
+      position = Point { x: center(word).x - 100 * x, y: center(word).y - 100 * y }
+      if (Speck { ..Speck.new(kind), position }).covers(word) {
+        (area, across, down) = (area + 1, across + x, down + y)
+      }
+    }
+  }
+
+  (area, across, down)
+}
+
+// A speck is seldom centered on a cell, so a bead that's moved or resized too little to show in a
+// drawing still holds up other words. These numbers pin the shapes between the cells.
+test area_and_balance {
+  :blot   => (2940, -892, 970)
+  :thread => (2593, 2571, -872)
+  :comma  => (1916, 3130, 11641)
+  :ring   => (3900, 0, 0)
+  :twins  => (1402, -2462, 114)
+  :cobweb => (2748, 1251, 1674)
+}
+
 test "every shape fits well within the distance that's searched" {
   for (x, y, radius) in beads(each(Kind.all)) {
     expect (max(x.abs(), y.abs()) + radius + 20) * cell_width / 10 <= max_extent
