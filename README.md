@@ -50,6 +50,7 @@ The numbers are those of the rules in NOTES.md. The proofs hold for every state 
 - Which key makes which move, and where Up and Down land.
 - That the page is centered, which keys work in a window that's too small, and what size the game then asks for.
 - The finished screen: each word's letters, colors and bar against the rules, and the numbers on the status line, the results card and the line that's printed on leaving.
+- That the remark on the results fits that try's speed.
 - That the window shows each cell that was drawn, in its place and with nothing else, in windows of many sizes and through glances, hidden words, pauses and resizes.
 - That each letter stays in its column on a terminal that has other widths for some of them.
 - That sharp glances beat both waiting and lingering, on each page of the essay.

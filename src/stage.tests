@@ -110,3 +110,60 @@ test "the card before each page names the speck that it adds" {
     game.turn_page()
   }
 }
+
+// Each remark, and the lowest speed that earns it.
+const remarks: List<(Int, Text)> = [
+  (0, "Waiting is slow. A sharp glance clears the way."),
+  (60, "Through a glass, darkly."),
+  (90, "You're finding the rhythm."),
+  (120, "Sharp eyes."),
+  (150, "You hardly blinked."),
+]
+
+fn earned(speed: Int) -> Text? { remarks.last_where(((lowest, _)) => lowest <= speed)?.1 }
+
+// No word takes less than four ticks, so nobody reads more than 375 a minute.
+test "the remark fits every speed" {
+  for speed in 0..=375 { expect earned(speed) == remark(speed) }
+}
+
+// Reads until this many words are left, and flings away any speck that's in the way.
+fn Player.read_until(edit self, words_left: Int) {
+  @game.start()
+  while @game.reading.page.words.size - @game.reading.words_read > words_left {
+    due = copy @game.reading.due_word() else panic("words are left")
+    if reading.is_hidden(due, @game.reading.specks) {
+      @game.move_eye(:glance(:right))
+      @game.tick()
+    }
+
+    if not due.has(@game.reading.gaze) { @game.move_eye(:forward) }
+    @game.tick()
+  }
+}
+
+test "the results have the remark for this try's speed, whatever was read before it" {
+  var player = Player { game: Game.new("a b c\n\n".repeat(7 * 2)) }, seen = Set<Int>()
+  before = each("nothing", "a try", "a page")
+  if before != "nothing" {
+    player.read_until(0)
+    if before == "a try" { player.game.restart_page() } else { player.game.turn_page() }
+  }
+
+  // Each tick of waiting before the last word makes a slower try, down to a speed of 0.
+  player.read_until(1)
+  while not seen.has(0) {
+    var finished = copy player
+    finished.read_until(0)
+    pace = speed(21, finished.game.reading.ticks)
+    if not seen.has(pace) {
+      seen.add(pace)
+      expect finished.has_line(pace.with_noun("word", "words") + " a minute")
+      expect finished.has_line(earned(pace) else panic("every speed has a remark"))
+    }
+
+    for _ in 0..if pace > 50 { 1 } else { 500 } { player.game.tick() }
+  }
+
+  expect [59, 60, 89, 90, 119, 120, 149, 150].all(pace => seen.has(pace))
+}
