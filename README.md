@@ -38,7 +38,7 @@ The numbers are those of the rules in NOTES.md. The proofs hold for every state 
 
 ### Where the proofs stop
 - "Covered" means what `Speck.covers` says, and a character "can be seen" if Unicode's tables give it a width and it isn't a space or a control character. That leaves out accents and vowel marks that sit on another letter.
-- The claims on drawing are about the calls that put text in a frame. They don't say that nothing is drawn over it later, or what a terminal shows.
+- The claims on drawing are about the calls that put text in a frame. They don't say that nothing moves it or is drawn over it later in that frame, or what a terminal shows.
 - The claims on the text's place end at the calls to term_ui. They don't cover how it lays those out, or how a line is cut into pieces for it. So that the text stays still in the window itself is tested, and not proved.
 - The claims on keys and the timer trust extra/term_ui to deliver them. Those on a key take the table of keys as it is.
 

@@ -17,6 +17,10 @@ pub fn draw(game: Game) -> Frame {
 
   // The field never moves on the stage.
   claim before Frame.put_frame(_, column, row, _) { column == 0 and row == 1 }
+  claim Frame.put_frame.calls.size == 1
+  claim before Frame.put_frame(_, _, _, inner) {
+    if game.phase == :playing { last paint.page returned drawn and identical(inner, drawn) }
+  }
 
   specks = game.reading.specks
   middle = match game.phase {
