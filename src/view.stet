@@ -47,6 +47,9 @@ pub fn show(edit app: App) {
   }
 
   claim if app.game.phase is :playing | :paused { app.origin == (old app).origin }
+  claim before draw(shown, _, _) {
+    if shown.game.phase == :playing { shown.origin == (old app).origin }
+  }
 
   // `draw` has the whole window to itself.
   claim never uses ui.View except [ui.intercept_keys, ui.every, ui.quit, ui.with_size, draw]
