@@ -1,5 +1,9 @@
 # Notes
 
+## Open questions
+- If a record is damaged or deleted while a game is open, should that game put back the bests that it had read? For now it doesn't. The text starts afresh, with just the finishes that hadn't been saved.
+- Should leaving try a failed save once more? For now only finishing a page does.
+
 ## Rules that must always hold
 1. Words count one at a time, in order. I can't skip one, and I never lose one that I've read.
 2. A word counts when I've rested on it long enough with no letter covered, and never sooner.
@@ -8,7 +12,8 @@
 5. What I see is what counts: a word is held up just when a speck on the screen hides some of it.
 6. I get every word of my file once, in its order, and I can always finish the page.
 7. My reading speed is the words that I read over the time on the clock.
-8. The total has each page that I've finished exactly once, by its latest finished try.
+8. The total has each page that I've finished in this sitting exactly once, by its latest finished try.
+9. A page's best is the fastest that I've finished that page of that text. Once saved, it's never lost or lowered, however the game ends and however many are running.
 
 ## Other rules
 - A tick is 40 ms. A word needs 3 ticks, and one more for every two columns of its width, rounded up.
@@ -29,6 +34,12 @@
 - The page is centered until its clock starts, and then stays put. If the window shrinks past it, the game pauses until it's enlarged or the page is restarted.
 - While the window is too small, only Q works, and R if a page has been started but not finished.
 - A finished page stays in the total, which is printed on leaving, until a new try at it is finished. That try replaces it, even if it's slower. An unfinished try adds nothing.
-- The status line and a page's own results show only the current try, which has to be finished before the page can be turned.
-- The card before the first page of a sitting has the instructions, on every try.
+- The status line and a page's own results show only the current try, which has to be finished before the page can be turned. The list can open another page without that.
+- The card before the page that a sitting opened at has the instructions, on every try, even after other pages.
 - The remark on the results goes by that try's speed, and changes at 60, 90, 120 and 150 words a minute.
+- A text's contents are its bytes, so the same words in another encoding have another record.
+- The record is read again for each card, list and finish, and on leaving, so they show what other games have saved. If it can't be read, they go by what was read last.
+- Damage is dealt with when a game opens and when a page is finished. The card or the results then say so, until the clock is next started.
+- A damaged record that can't be moved stays where it is, and nothing is saved over it.
+- A save waits up to 3 seconds for other games to finish theirs, and then counts as not saved.
+- Finishes that weren't saved are added to the record in the order that they were played. The bookmark that's printed on leaving is the saved one, without them.
