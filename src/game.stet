@@ -8,36 +8,40 @@ import ./speck { Kind }
 // The clock runs, and the words can be seen, only while `playing`.
 pub type Phase = ready | playing | paused | scored
 
-// `earlier` adds up the pages that were finished before this one. `latest_try` is the latest try at
-// this one that was finished, and is empty until there's been one.
+// `first_page` is the one that the sitting opened at. `latest_tries` has the latest finished try at
+// each page that has one.
 pub type Game {
   text: Frozen<Text>,
+  pub readonly first_page: PageNumber,
   pub readonly page_number: PageNumber,
   pub readonly reading: Reading,
   pub readonly next_page: Page?,
   pub readonly phase: Phase = :ready,
-  pub readonly earlier: Score = Score {},
-  latest_try: Score = Score {},
+  latest_tries: Map<PageNumber, Score>,
 }
   // A page gets its score when all of it has been read, and no sooner.
   claim (@phase == :scored) == @reading.is_finished()
   // A finished try replaces the one before it, and no part of a page ever counts.
-  claim if @reading.is_finished() { @latest_try == Score.of(@reading) }
-  claim @latest_try == Score {} or @latest_try.words == @reading.page.words.size
+  claim if @reading.is_finished() { @latest_tries.get(@page_number) == Score.of(@reading) }
+  claim every number, score in @latest_tries {
+    nth_page(@text.value, number) is some(page) and score.words == page.words.size
+  }
+  // A page is the same however it was reached.
+  claim nth_page(@text.value, @page_number) == @reading.page
   // The next page takes up the text just where this one ends.
   claim @next_page == Page.at(@text.value, @reading.page.end)
   // Page N has N specks, up to six.
   claim @reading.specks.size == min(@page_number, 6)
-  claim every method { @text == old @text }
-  claim every method except [turn_page] {
-    @page_number == old @page_number
-      and @reading.page == old @reading.page
-      and @earlier == old @earlier
+  claim every method { @text == old @text and @first_page == old @first_page }
+  claim every method except [turn_page, open_page] {
+    @page_number == old @page_number and @reading.page == old @reading.page
   }
   // Only a tick or an eye movement changes the page that's being read.
-  claim every method except [tick, move_eye, turn_page, restart_page] { @reading == old @reading }
+  claim every method except [tick, move_eye, turn_page, restart_page, open_page] {
+    @reading == old @reading
+  }
   // Only finishing a try changes the total, and that never takes words out of it.
-  claim every method except [tick] { @total() == (old self).total() }
+  claim every method except [tick] { identical(@latest_tries, old @latest_tries) }
   claim every method { @words_in_total() >= (old self).words_in_total() }
 
 pub type PageNumber = Int where it >= 1, "must be 1 or more"
@@ -50,20 +54,39 @@ pub fn Game.new(take text: Text, page_number: PageNumber = 1) -> Game {
     result.text.value == text
       and result.page_number == page_number
       and result.is_at_start_of(result.reading.page)
-      and result.total() == Score {}
+      and result.latest_tries.is_empty()
   }
 
   claim if succeeds and page_number == 1 { Page.at(text, 0) == result.reading.page }
 
-  var page = Page.at(text, 0) else fail TooShort { pages: 0 }
-  for pages in 1..page_number { page = Page.at(text, page.end) else fail TooShort { pages } }
-  open(Frozen.of(text), page_number, page, Score {})
+  page = find_page(text, page_number)
+  open(Frozen.of(text), page_number, page_number, page, Map())
 }
 
-fn open(take text: Frozen<Text>, page_number: PageNumber, take page: Page, earlier: Score) -> Game {
+// Each page takes up the text where the one before it ends.
+spec fn nth_page(text: Str, number: Int) -> Page? {
+  if number <= 1 { return Page.at(text, 0) }
+  Page.at(text, (try nth_page(text, number - 1)).end)
+}
+
+fn find_page(text: Str, number: PageNumber) -> Page {
+  claim if succeeds { nth_page(text, number) == result }
+
+  var page = Page.at(text, 0) else fail TooShort { pages: 0 }
+  for pages in 1..number { page = Page.at(text, page.end) else fail TooShort { pages } }
+  page
+}
+
+fn open(
+  take text: Frozen<Text>,
+  first_page: PageNumber,
+  page_number: PageNumber,
+  take page: Page,
+  take latest_tries: Map<PageNumber, Score>,
+) -> Game {
   next_page = Page.at(text.value, page.end)
   reading = Reading.new(page, Kind.all.first_items(page_number))
-  Game { text, page_number, reading, next_page, earlier }
+  Game { text, first_page, page_number, reading, next_page, latest_tries }
 }
 
 spec fn Game.is_at_start_of(self, page: Page) -> Bool {
@@ -101,28 +124,30 @@ pub fn Game.tick(edit self) {
     self == old self
   }
 
-  claim if not @reading.is_finished() { @total() == (old self).total() }
+  // No other page's score changes, and this one's only when it's finished.
+  claim if not @reading.is_finished() { identical(@latest_tries, old @latest_tries) }
+  claim every other: PageNumber {
+    other == @page_number or @latest_tries.get(other) == (old @latest_tries).get(other)
+  }
 
   if @phase != :playing { return }
   @reading.tick()
   if @reading.is_finished() {
     @phase = :scored
-    @latest_try = Score.of(@reading)
+    @latest_tries[@page_number] = Score.of(@reading)
   }
 }
 
 pub fn Game.turn_page(edit self) {
-  // A page can't be left unfinished, and a finished one leads to the next, if there is one.
+  // A page can't be turned unfinished, and a finished one leads to the next, if there is one.
   claim if (old @reading).is_finished() and old @next_page is some(page) {
-    @is_at_start_of(page)
-      and @page_number == old @page_number + 1
-      and @earlier == (old self).total()
+    @is_at_start_of(page) and @page_number == old @page_number + 1
   } else {
     self == old self
   }
 
   if @phase == :scored and @next_page is some(page) {
-    self = open(@text, @page_number + 1, page, @total())
+    self = open(@text, @first_page, @page_number + 1, page, @latest_tries)
   }
 }
 
@@ -130,18 +155,28 @@ pub fn Game.turn_page(edit self) {
 pub fn Game.restart_page(edit self) {
   claim @is_at_start_of(old @reading.page)
 
-  self = Game { ..open(@text, @page_number, @reading.page, @earlier), latest_try: @latest_try }
+  self = open(@text, @first_page, @page_number, @reading.page, @latest_tries)
+}
+
+// Begins a new try at any page of the text.
+pub fn Game.open_page(edit self, number: PageNumber) {
+  claim if succeeds {
+    @page_number == number and @is_at_start_of(@reading.page)
+  } else {
+    self == old self
+  }
+
+  self = open(@text, @first_page, number, find_page(@text.value, number), @latest_tries)
 }
 
 // Adds up the pages that have been finished, each by its latest finished try.
 pub fn Game.total(self) -> Score {
-  claim result.words == @words_in_total() and result.ticks == @earlier.ticks + @latest_try.ticks
-  claim if @reading.is_finished() {
-    result.words == @earlier.words + @reading.page.words.size
-      and result.ticks == @earlier.ticks + @reading.ticks
-  }
+  claim result.words == @words_in_total()
+  claim result.ticks == @latest_tries.values().sum(score => score.ticks)
 
-  @earlier.plus(@latest_try)
+  var total = Score {}
+  for score in @latest_tries.values() { total = total.plus(score) }
+  total
 }
 
-spec fn Game.words_in_total(self) -> Int { @earlier.words + @latest_try.words }
+spec fn Game.words_in_total(self) -> Int { @latest_tries.values().sum(score => score.words) }

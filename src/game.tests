@@ -50,6 +50,16 @@ test "each page has the specks of the one before, and keeps them when it's resta
   }
 }
 
+test "a page that's opened out of turn begins as it always does" {
+  text = "one\n\n".repeat(7) + "two\n\n".repeat(7) + "three"
+  var game = Game.new(text, each(1..=3))
+  game.read_page()
+  number = each(1..=3)
+  game.open_page(number)
+  expect game.phase == :ready and game.reading == Game.new(text, number).reading
+  expect game.open_page(4) fails TooShort { pages: 3 }
+}
+
 test "the total has each finished page once, with its last try" {
   var game = game_of(2)
   game.read_page()
@@ -71,7 +81,7 @@ test "the total has each finished page once, with its last try" {
   expect game.total() == Score { words: 14, ticks: first_ticks + game.reading.ticks }
 }
 
-type Step = finish | read_part(u8) | dawdle(u8) | pause | restart | turn
+type Step = finish | read_part(u8) | dawdle(u8) | pause | restart | turn | open(u8)
 
 test "the total agrees with a list of each page's latest finished try" (steps: List<Step>) {
   var game = game_of(3), finished = Map<Int, Int>(), page_number = 1, is_finished = false
@@ -98,6 +108,10 @@ test "the total agrees with a list of each page's latest finished try" (steps: L
       :turn => {
         game.turn_page()
         if is_finished and page_number < 3 { page_number += 1 }
+      }
+      :open(choice) => {
+        page_number = 1 + choice % 3
+        game.open_page(page_number)
       }
     }
 

@@ -24,8 +24,7 @@ pub fn draw(game: Game) -> Frame {
 
   specks = game.reading.specks
   middle = match game.phase {
-    :ready =>
-      paint.card(specks, if game.earlier.words == 0 { instructions() } else { next_up(game) })
+    :ready => paint.card(specks, before_page(game))
     :playing => paint.page(game.reading)
     :paused => paint.card(specks, [:title("Paused"), :blank, :prompt("Press Space to go on")])
     :scored => paint.card(specks, results(game))
@@ -65,6 +64,10 @@ fn key_help(game: Game) -> Str {
     :scored if game.next_page is none => "R read this page again   Q quit"
     :scored => "Enter next page   R read this page again   Q quit"
   }
+}
+
+fn before_page(game: Game) -> List<Line> {
+  if game.page_number == game.first_page { instructions() } else { next_up(game) }
 }
 
 fn instructions() -> List<Line> {

@@ -111,6 +111,15 @@ test "the card before each page names the speck that it adds" {
   }
 }
 
+test "the instructions stay with the page that the sitting opened at" {
+  var game = Game.new("word\n\n".repeat(7 * 3), 2)
+  game.open_page(1)
+  expect draw(game).text().contains("A blot drifts")
+  patience.finish_page(edit game)
+  game.turn_page()
+  expect draw(game).text().contains("Rest on each word")
+}
+
 // Each remark, and the lowest speed that earns it.
 const remarks: List<(Int, Text)> = [
   (0, "Waiting is slow. A sharp glance clears the way."),
