@@ -1,0 +1,52 @@
+// What's remembered about a text: a bookmark, and the best speed on each page that was finished.
+import ./game { PageNumber }
+
+// A finished try. Its speed is the whole number that the results show.
+pub data Finish { page: PageNumber, speed: Size, is_last_page: Bool }
+
+pub type Record {
+  pub readonly bookmark: PageNumber = 1,
+  pub readonly bests: Map<PageNumber, Size> = Map(),
+}
+
+pub fn Record.new() -> Record {
+  claim result.bookmark == 1 and result.bests.is_empty()
+
+  Record {}
+}
+
+// No best has been lost or lowered.
+pub spec fn keeps_bests(before: Record, after: Record) -> Bool {
+  every page, best in before.bests { after.bests.get(page) is some(kept) and kept >= best }
+}
+
+pub fn Record.add(edit self, finish: Finish) {
+  // The page's best is the faster of the two, and no other page's changes.
+  claim if (old @bests).get(finish.page) is some(best) and best >= finish.speed {
+    @bests.get(finish.page) == best
+  } else {
+    @bests.get(finish.page) == finish.speed
+  }
+
+  claim every other: PageNumber {
+    other == finish.page or @bests.get(other) == (old @bests).get(other)
+  }
+
+  claim keeps_bests(old self, self)
+
+  // Only the bookmark's page, or a page's first finish, moves the bookmark.
+  claim if finish.page != old @bookmark and (old @bests).has(finish.page) {
+    @bookmark == old @bookmark
+  } else if finish.is_last_page {
+    @bookmark == 1
+  } else {
+    @bookmark == finish.page + 1
+  }
+
+  best = @bests.get(finish.page)
+  if best is none or finish.page == @bookmark {
+    @bookmark = if finish.is_last_page { 1 } else { finish.page + 1 }
+  }
+
+  @bests[finish.page] = max(finish.speed, best else 0)
+}
