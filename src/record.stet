@@ -1,4 +1,5 @@
 // What's remembered about a text: a bookmark, and the best speed on each page that was finished.
+import bytes { Bytes }
 import ./game { PageNumber }
 
 // A finished try. Its speed is the whole number that the results show.
@@ -8,6 +9,8 @@ pub type Record {
   pub readonly bookmark: PageNumber = 1,
   pub readonly bests: Map<PageNumber, Size> = Map(),
 }
+
+pub Record is Bytes { is_saved = true }
 
 pub fn Record.new() -> Record {
   claim result.bookmark == 1 and result.bests.is_empty()

@@ -1,0 +1,58 @@
+// Where a text's record is kept, and how it's read and written.
+import bytes
+import codec
+import io
+import settings
+import sha256
+import ./record { Record }
+
+// The file is named by a hash of the text. It holds the record, and then a checksum.
+pub type RecordFile { name: Text }
+
+pub fn RecordFile.of(contents: [u8]) -> RecordFile {
+  RecordFile { name: codec.hex(sha256.sha256(contents)) }
+}
+
+fn folder() -> Path {
+  settings.path("XDG_STATE_HOME/speck")
+    else settings.path("HOME/.local/state/speck")
+    else fail settings.invalid("HOME", "it isn't set")
+}
+
+fn RecordFile.path(self) -> Path { "{folder()}/{@name}" }
+
+// A text that has no file has a new record. Returns none if the file is damaged.
+pub fn RecordFile.read(self) -> Record? {
+  saved = io.read(@path()) catch io.Error { reason: :missing, .. } { return Record.new() }
+  @decode(saved)
+}
+
+// The file has the old record or the new one, however the game ends.
+pub fn RecordFile.write(self, record: Record) { io.save(@path(), @encode(record)) }
+
+// This is less than the time that the game has to stop after a signal.
+const longest_wait = 3s
+
+// Keeps other games from changing a record until the result is dropped.
+pub fn lock() -> io.Lock {
+  io.make_folders(folder())
+  io.lock("{folder()}/", wait: longest_wait)
+}
+
+const checksum_size = 32
+
+// It covers the name too, so another text's record doesn't pass for this one's.
+fn RecordFile.checksum(self, body: [u8]) -> [u8; checksum_size] {
+  sha256.sha256(concat([@name, body]))
+}
+
+fn RecordFile.encode(self, record: Record) -> List<u8> {
+  body = bytes.encode(record)
+  concat([body, @checksum(body)])
+}
+
+fn RecordFile.decode(self, saved: [u8]) -> Record? {
+  body = try saved.slice(0, saved.size - checksum_size)
+  if saved[body.size..] != @checksum(body) { return none }
+  bytes.try_decode<Record>(body)
+}
