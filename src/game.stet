@@ -169,6 +169,15 @@ pub fn Game.open_page(edit self, number: PageNumber) {
   self = open(@text, @first_page, number, find_page(@text.value, number), @latest_tries)
 }
 
+// This sets the rest of the text, so it isn't for every frame.
+pub fn Game.count_pages(self) -> PageNumber {
+  claim nth_page(@text.value, result) is not none and nth_page(@text.value, result + 1) is none
+
+  var count = @page_number, end = @reading.page.end
+  while Page.at(@text.value, end) is some(page) { (count, end) = (count + 1, page.end) }
+  count
+}
+
 // Adds up the pages that have been finished, each by its latest finished try.
 pub fn Game.total(self) -> Score {
   claim result.words == @words_in_total()

@@ -60,6 +60,10 @@ test "a page that's opened out of turn begins as it always does" {
   expect game.open_page(4) fails TooShort { pages: 3 }
 }
 
+test "the pages are counted the same from any of them" {
+  expect Game.new("word\n\n".repeat(15), each(1..=3)).count_pages() == 3
+}
+
 test "the total has each finished page once, with its last try" {
   var game = game_of(2)
   game.read_page()

@@ -8,14 +8,16 @@ import screen_io { ScreenIo }
 import terminal
 import extra/term_ui as ui
 import ./game { Game, PageNumber }
+import ./progress { Progress }
+import ./record_file { RecordFile }
 import ./stage
 import ./text_file
 import ./view { App }
 
 // Read a page against the clock while a floater drifts after your gaze.
 data Options {
-  file: cli.File?,       // any text file, in place of the essay that's built in
-  page: PageNumber = 1,  // the page to begin at
+  file: cli.File?,    // any text file, in place of the essay that's built in
+  page: PageNumber?,  // the page to begin at, in place of the bookmark's
 }
 
 Options is cli.Cli { file as "FILE", page as "-p --page N" }
@@ -50,23 +52,37 @@ fn run_on_screen(edit app: App) -> ui.Ending {
   ending
 }
 
-fn open_game(options: Options) -> Game {
+fn open(options: Options) -> App {
   bytes = if options.file is some(file) { io.read(file.path()) } else { copy sample }
   text = text_file.decode(bytes) else fail error.other("that isn't a text file")
-  Game.new(text, options.page) catch short {
+  var progress = Progress.new(RecordFile.of(bytes))
+  progress.refresh()
+  game = Game.new(text, options.page else progress.saved.bookmark) catch short {
     if short.pages == 0 { fail error.other("there are no words to read") }
     fail error.other("the text ends on page {short.pages}")
   }
+
+  App.new(game, progress)
+}
+
+fn say_goodbye(game: Game, take progress: Progress) {
+  if stage.summary(game.total()) is some(summary) { Console.print("You read {summary}.") }
+  if progress.has_saved {
+    progress.refresh()
+    Console.print("Your bookmark is at page {progress.saved.bookmark} of {game.count_pages()}.")
+  }
+
+  if progress.failure is some(reason) { io.print_error("speck: the record wasn't saved: {reason}") }
 }
 
 fn main() -> u8 {
   options = cli.read<Options>("speck") catch e { return cli.report(e) }
-  var app = App.new(open_game(options) catch e { return io.report(1, "speck: {e}") })
+  var app = open(options) catch e { return io.report(1, "speck: {e}") }
   ending = run_on_screen(edit app) catch e {
     return io.report(1, "speck: can't use the terminal: {e}")
   }
 
-  if stage.summary(app.game.total()) is some(summary) { Console.print("You read {summary}.") }
+  say_goodbye(app.game, app.progress)
   match ending {
     :quit => 0
     :interrupted => 130  // as a shell reports Ctrl-C

@@ -1,6 +1,7 @@
 // These tests run the real main on a fake terminal. Time is simulated, so waiting takes no time.
 import sockets { FakeSignals }
 import system { FakeDisk, FakeEnv, FakeLog, FakeStdin, FakeStdout }
+import tasks
 import unix { FakeTerminal }
 import extra/tui
 
@@ -10,8 +11,8 @@ fn disk_with_book() -> FakeDisk {
   disk
 }
 
-with Env = FakeEnv { vars: Map(), arguments: ["book.txt"] },
-  Fs, Disk = disk_with_book(),
+with Env = FakeEnv { vars: Map.of_pairs([("XDG_STATE_HOME", "state")]), arguments: ["book.txt"] },
+  Fs, Disk, FileInfo, FileControl = disk_with_book(),
   Log = FakeLog.new(),
   Signals = FakeSignals.new(),
   Stdin = FakeStdin { input: [], stays_open: true },
@@ -26,7 +27,7 @@ test "the file is read, q quits with the speed, and the terminal is put back" {
   Stdin.after(2s, "q")
   expect main() == 0 and Terminal.mode is :normal
   expect Stdout.out.contains("Ishmael")
-  expect Stdout.out.ends_with("You read 1 word in 0:00.2, at 214 a minute.\n")
+  expect has_printed("1 word in 0:00.2, at 214 a minute", "1 of 1")
 }
 
 test "a window that shrinks stops the clock, which goes on when the game does" {
@@ -41,7 +42,8 @@ test "a window that shrinks stops the clock, which goes on when the game does" {
   if goes_on { Stdin.after(6s, " ") }
   Stdin.after(7s, "q")
   expect main() == 0 and Stdout.out.contains("Enlarge")
-  expect Stdout.out.ends_with("You read 1 word in 0:00.2, at 214 a minute.\n") == goes_on
+  expect has_printed("1 word in 0:00.2, at 214 a minute", "1 of 1") == goes_on
+  expect Stdout.out.contains("You read") == goes_on
 }
 
 test "Ctrl-C isn't a success" {
@@ -131,7 +133,9 @@ fn last_results() -> (Text, List<Text>) {
   (shown[at], copy shown[at + 1..])
 }
 
-fn has_printed(total: Str) -> Bool { Stdout.out.ends_with("You read {total}.\n") }
+fn has_printed(total: Str, bookmark: Str = "2 of 2") -> Bool {
+  Stdout.out.ends_with("You read {total}.\nYour bookmark is at page {bookmark}.\n")
+}
 
 test "a finished page is still in the total after R and Q" {
   expect play_eight("{first_page}rq") == 0 and Signals.exit_signal is none
@@ -146,7 +150,7 @@ test "an unfinished try at the second page leaves both in the total, after Ctrl-
   (results, later) = last_results()
   expect results.contains("In all, 8 words in 0:02.1, at 226 a minute")
   expect later.any(screen => screen.contains("Paused") and screen.contains("0 of 1 word"))
-  expect has_printed("8 words in 0:02.1, at 226 a minute")
+  expect has_printed("8 words in 0:02.1, at 226 a minute", "1 of 2")
 }
 
 test "a slower try replaces a faster one" {
@@ -174,5 +178,18 @@ test "an unfinished try adds nothing, however often it's restarted and however i
 
 test "a finished page is still in the total after SIGTERM ends a new try" {
   _ = play_eight("{first_page}r{three_words}")
+  expect Signals.exit_signal == :term and has_printed(first_try)
+}
+
+test "a signal that comes during a save doesn't lose the finish" {
+  // Another game has the lock from before the page is finished until after the signal.
+  _ = tasks.all(
+    () => play_eight(first_page),
+    () => {
+      _lock = record_file.lock()
+      _ = tasks.sleep(2500ms + 100ms * first_page.size)
+    },
+  )
+
   expect Signals.exit_signal == :term and has_printed(first_try)
 }

@@ -1,9 +1,23 @@
 // What's remembered about a text: a bookmark, and the best speed on each page that was finished.
 import bytes { Bytes }
-import ./game { PageNumber }
+import ./game { Game, PageNumber }
+import ./score { Score }
 
 // A finished try. Its speed is the whole number that the results show.
 pub data Finish { page: PageNumber, speed: Size, is_last_page: Bool }
+
+pub fn Finish.of(game: Game) -> Finish {
+  proved require game.phase == :scored
+
+  claim result.page == game.page_number and result.is_last_page == (game.next_page is none)
+  claim result.speed * game.reading.ticks
+    <= game.reading.page.words.size * 1500
+    < (result.speed + 1) * game.reading.ticks
+
+  speed =
+    Score.of(game.reading).words_per_minute() else panic("a finished page has taken some time")
+  Finish { page: game.page_number, speed, is_last_page: game.next_page is none }
+}
 
 pub type Record {
   pub readonly bookmark: PageNumber = 1,

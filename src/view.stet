@@ -3,7 +3,9 @@ import extra/term_ui as ui
 import extra/tui { Key, Style }
 import ./eye { Move }
 import ./game { Game, Phase }
+import ./progress { Progress }
 import ./reading { is_one_look, is_one_tick, tick_time }
+import ./record { Finish }
 import ./stage
 import ./steady
 
@@ -21,9 +23,14 @@ table move_for(key: Key) -> Move? {
 
 // `origin` is the column and row of the stage's top left corner in the window. `is_cut_off` means
 // that the stage doesn't fit there, and a notice is shown in its place.
-pub type App { pub readonly game: Game, origin: (Size, Size) = (0, 0), is_cut_off: Bool = false }
+pub type App {
+  pub readonly game: Game,
+  pub readonly progress: Progress,
+  origin: (Size, Size) = (0, 0),
+  is_cut_off: Bool = false,
+}
 
-pub fn App.new(take game: Game) -> App { App { game } }
+pub fn App.new(take game: Game, take progress: Progress) -> App { App { game, progress } }
 
 // This runs again after every key, timer or resize.
 pub fn show(edit app: App) {
@@ -65,7 +72,11 @@ pub fn show(edit app: App) {
     true
   })
 
-  if app.game.phase == :playing and ui.every("tick", tick_time) { app.game.tick() }
+  if app.game.phase == :playing and ui.every("tick", tick_time) {
+    app.game.tick()
+    if app.game.phase == :scored { app.progress.add(Finish.of(app.game)) }
+  }
+
   ui.with_size((columns, rows) => draw(edit app, columns, rows))
 }
 

@@ -1,10 +1,19 @@
 // A Session runs the view with no terminal.
+import system { FakeDisk, FakeEnv, FakeLog }
+import ./record_file { RecordFile }
+
+with Env = FakeEnv { vars: Map.of_pairs([("XDG_STATE_HOME", "state")]), arguments: [] },
+  Fs, Disk, FileInfo, FileControl = FakeDisk.new(),
+  Log = FakeLog.new()
+
+fn app_of(text: Str, page: Int = 1) -> App {
+  App.new(Game.new(text, page), Progress.new(RecordFile.of(text)))
+}
 
 type Player { app: App, session: ui.Session }
 
 fn Player.new(text: Str) -> Player {
-  game = Game.new(text)
-  var player = Player { app: App.new(game), session: ui.Session.new((stage.columns, stage.rows)) }
+  var player = Player { app: app_of(text), session: ui.Session.new((stage.columns, stage.rows)) }
   _ = player.screen()
   player
 }
@@ -407,8 +416,8 @@ test "the stage stays where its page began, in any window and after any moves or
 test "the stage stays in its place with each mark, card and speck that the game can show" {
   (columns, rows) =
     each((72, 21), (73, 22), (74, 21), (72, 23), (120, 41), (1001, 24), (80, 301), (400, 120))
-  game = Game.new("a\n\n".repeat(7 * 5) + "floaters everywhere and always", 6)
-  var player = Player { app: App.new(game), session: ui.Session.new((columns, rows)) }, seen = ""
+  app = app_of("a\n\n".repeat(7 * 5) + "floaters everywhere and always", 6)
+  var player = Player { app, session: ui.Session.new((columns, rows)) }, seen = ""
   (column, row) = ((columns - 72) / 2, (rows - 21) / 2)
   player.expect_stage_at(column, row)
   for key in "  w a s d pr ".chars {

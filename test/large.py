@@ -10,6 +10,7 @@ import termios
 import time
 
 MEGABYTE = 1 << 20
+os.environ["XDG_STATE_HOME"] = os.path.abspath("state")
 
 
 def wait_for(keyboard, text):
