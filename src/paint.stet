@@ -41,7 +41,7 @@ pub fn page(reading: Reading) -> Frame {
   frame
 }
 
-pub type Line = title(Text) | plain(Text) | prompt(Text) | blank
+pub type Line = title(Text) | plain(Text) | prompt(Text) | warning(Text) | blank
 
 // A card takes the place of the page. The specks float behind it.
 pub fn card(specks: [Speck], lines: [Line]) -> Frame {
@@ -53,6 +53,7 @@ pub fn card(specks: [Speck], lines: [Line]) -> Frame {
       :title(title) => (title[..], Style { color: ink, background: highlight, bold: true })
       :plain(plain) => (plain[..], Style { color: ink, background: paper })
       :prompt(prompt) => (prompt[..], Style { color: accent, background: paper, bold: true })
+      :warning(warning) => (warning[..], Style { color: alarm, background: paper, bold: true })
       :blank => continue
     }
 

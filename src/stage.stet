@@ -3,6 +3,7 @@ import extra/tui { Frame, Style }
 import ./field
 import ./game { Game }
 import ./paint { Line }
+import ./progress { Progress }
 import ./reading { tick_time }
 import ./score { Score }
 import ./speck { Kind }
@@ -10,7 +11,7 @@ import ./speck { Kind }
 pub const columns = field.columns
 pub const rows = field.rows + 2
 
-pub fn draw(game: Game) -> Frame {
+pub fn draw(game: Game, progress: Progress) -> Frame {
   // The words are shown just while the clock runs, and as the rules have them.
   claim before paint.page(shown) { shown == game.reading }
   claim (paint.page called) == (game.phase == :playing)
@@ -24,10 +25,10 @@ pub fn draw(game: Game) -> Frame {
 
   specks = game.reading.specks
   middle = match game.phase {
-    :ready => paint.card(specks, before_page(game))
+    :ready => paint.card(specks, before_page(game, progress))
     :playing => paint.page(game.reading)
     :paused => paint.card(specks, [:title("Paused"), :blank, :prompt("Press Space to go on")])
-    :scored => paint.card(specks, results(game))
+    :scored => paint.card(specks, results(game, progress))
   }
 
   var frame = Frame.new((columns, rows))
@@ -66,9 +67,14 @@ fn key_help(game: Game) -> Str {
   }
 }
 
-fn before_page(game: Game) -> List<Line> {
-  if game.page_number == game.first_page { instructions() } else { next_up(game) }
+fn before_page(game: Game, progress: Progress) -> List<Line> {
+  var lines = if game.page_number == game.first_page { instructions() } else { next_up(game) }
+  if progress.best(game.page_number) is some(best) { lines.append([your_best(best), :blank]) }
+  lines.push(:prompt("Press Space to start the clock"))
+  lines
 }
+
+fn your_best(speed: Size) -> Line { :plain("Your best: {speed} a minute") }
 
 fn instructions() -> List<Line> {
   [
@@ -81,7 +87,6 @@ fn instructions() -> List<Line> {
     :plain("and snap back with Space before it catches up."),
     :plain("The farther the margin, the harder the fling."),
     :blank,
-    :prompt("Press Space to start the clock"),
   ]
 }
 
@@ -101,13 +106,7 @@ fn next_up(game: Game) -> List<Line> {
     "Every speck is still with you."
   }
 
-  [
-    :title("Page {game.page_number}"),
-    :blank,
-    :plain(news),
-    :blank,
-    :prompt("Press Space to start the clock"),
-  ]
+  [:title("Page {game.page_number}"), :blank, :plain(news), :blank]
 }
 
 table remark(words_per_minute: Int) -> Str {
@@ -118,7 +117,7 @@ table remark(words_per_minute: Int) -> Str {
   else      => "You hardly blinked."
 }
 
-fn results(game: Game) -> List<Line> {
+fn results(game: Game, progress: Progress) -> List<Line> {
   score = Score.of(game.reading)
   speed = score.words_per_minute() else panic("a finished page has taken some time")
   hidden_time = tick_time * game.reading.hidden_ticks
@@ -131,6 +130,14 @@ fn results(game: Game) -> List<Line> {
     :blank,
   ]
 
+  if progress.best_before is some(best) {
+    lines.append([
+      if speed > best { :plain("New best, up from {best}") } else { your_best(best) },
+      :blank,
+    ])
+  }
+
+  if progress.failure is not none { lines.append([:warning("Not saved"), :blank]) }
   if game.total() != score and summary(game.total()) is some(total) {
     lines.append([:plain("In all, {total}"), :blank])
   }

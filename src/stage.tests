@@ -1,4 +1,8 @@
 import ./patience
+import ./record_file { RecordFile }
+
+// Returns what's shown for a text that has no record.
+fn screen_of(game: Game) -> Text { draw(game, Progress.new(RecordFile.of(""))).text() }
 
 // Plays a game, and keeps its own tally from what the screen shows.
 type Player { game: Game, words: Int = 0, ticks: Int = 0, hidden_ticks: Int = 0 }
@@ -8,7 +12,7 @@ fn Player.new() -> Player {
   Player { game: Game.new("floaters everywhere\n\n".repeat(7 * 8)) }
 }
 
-fn Player.screen(self) -> Text { draw(@game).text() }
+fn Player.screen(self) -> Text { screen_of(@game) }
 
 fn Player.status(self) -> Text { @screen().lines()[0].words().list().join(" ") }
 
@@ -84,10 +88,10 @@ test "reading a page again shows only the new try" {
 test "a new try begins with the same screen as the first did" {
   var game = Game.new("word\n\n".repeat(7 * 3), each(1, 2))
   for _ in 0..2 {
-    first = draw(game).text()
+    first = screen_of(game)
     patience.finish_page(edit game)
     game.restart_page()
-    expect draw(game).text() == first
+    expect screen_of(game) == first
     patience.finish_page(edit game)
     game.turn_page()
   }
@@ -104,9 +108,9 @@ test "the card before each page names the speck that it adds" {
     "A cobweb",
     "Every speck",
   ] {
-    expect draw(game).text().contains(news) and not draw(game).text().contains("floaters")
+    expect screen_of(game).contains(news) and not screen_of(game).contains("floaters")
     patience.finish_page(edit game)
-    expect not draw(game).text().contains("floaters")
+    expect not screen_of(game).contains("floaters")
     game.turn_page()
   }
 }
@@ -114,10 +118,10 @@ test "the card before each page names the speck that it adds" {
 test "the instructions stay with the page that the sitting opened at" {
   var game = Game.new("word\n\n".repeat(7 * 3), 2)
   game.open_page(1)
-  expect draw(game).text().contains("A blot drifts")
+  expect screen_of(game).contains("A blot drifts")
   patience.finish_page(edit game)
   game.turn_page()
-  expect draw(game).text().contains("Rest on each word")
+  expect screen_of(game).contains("Rest on each word")
 }
 
 // Each remark, and the lowest speed that earns it.

@@ -68,7 +68,7 @@ pub fn show(edit app: App) {
 
     :key(key, :plain) = event else return false
     lower: Key = if key is :char(char) { :char(char.lower_ascii()) } else { key }
-    if not app.is_cut_off or is_on_notice(lower, app.game.phase) { press(edit app.game, lower) }
+    if not app.is_cut_off or is_on_notice(lower, app.game.phase) { press(edit app, lower) }
     true
   })
 
@@ -92,7 +92,7 @@ fn draw(edit app: App, window_columns: Size, window_rows: Size) {
   // The stage is shown once, as it was drawn, and nothing else is there to push it aside.
   claim never uses ui.View except [steady.show, show_notice]
   claim steady.show.calls.size <= 1 and (steady.show never called or show_notice never called)
-  claim before stage.draw(game) { game == (old app).game }
+  claim before stage.draw(game, _) { game == (old app).game }
   claim before steady.show(_, _, frame) {
     last stage.draw returned drawn and identical(frame, drawn)
   }
@@ -110,7 +110,9 @@ fn draw(edit app: App, window_columns: Size, window_rows: Size) {
   (column, row) = app.origin
   (columns, rows) = (column + stage.columns, row + stage.rows)
   app.is_cut_off = window_columns < columns or window_rows < rows
-  if not app.is_cut_off { return steady.show(column, row, stage.draw(app.game)) }
+  if not app.is_cut_off {
+    return steady.show(column, row, stage.draw(app.game, app.progress))
+  }
 
   app.game.pause()
   show_notice(columns, rows, app.game.phase)
@@ -128,28 +130,36 @@ fn is_on_notice(key: Key, phase: Phase) -> Bool {
 
 // Q is beside W and A, so during play it only pauses. And Space doesn't turn the page, or one press
 // too many would sweep the score away unseen.
-fn press(edit game: Game, key: Key) {
+fn press(edit app: App, key: Key) {
   // During play, a key is one eye movement or none, and can't lose the words that were read.
-  claim if (old game).phase == :playing {
+  claim if (old app).game.phase == :playing {
     if move_for(key) is some(move) {
-      is_one_look((old game).reading, game.reading, eye.target((old game).reading, move))
+      is_one_look(
+        (old app).game.reading,
+        app.game.reading,
+        eye.target((old app).game.reading, move),
+      )
     } else {
-      game.reading == (old game).reading
+      app.game.reading == (old app).game.reading
     }
   }
 
   // At other times, only R and Enter change the page, and Enter only once it's finished.
-  claim if (old game).phase != :playing and key != :char('r') {
-    game.reading == (old game).reading or (key == :enter and (old game).reading.is_finished())
+  claim if (old app).game.phase != :playing and key != :char('r') {
+    app.game.reading == (old app).game.reading
+      or (key == :enter and (old app).game.reading.is_finished())
   }
 
-  match (game.phase, key) {
-    (:playing, :escape | :char('p' | 'q')) => game.pause()
-    (:playing, _) => if move_for(key) is some(move) { game.move_eye(move) }
+  match (app.game.phase, key) {
+    (:playing, :escape | :char('p' | 'q')) => app.game.pause()
+    (:playing, _) => if move_for(key) is some(move) { app.game.move_eye(move) }
     (_, :char('q')) => ui.quit()
-    (:ready | :paused, :char(' ') | :enter) | (:paused, :escape | :char('p')) => game.start()
-    (:paused | :scored, :char('r')) => game.restart_page()
-    (:scored, :enter) => game.turn_page()
+    (:ready | :paused, :char(' ') | :enter) | (:paused, :escape | :char('p')) => app.game.start()
+    (:paused | :scored, :char('r')) => app.game.restart_page()
+    (:scored, :enter) => app.game.turn_page()
     else => {}
   }
+
+  // The card has the best that any game has saved by now.
+  if app.game.phase == :ready { app.progress.refresh() }
 }

@@ -366,7 +366,7 @@ test "each letter and speck is in its own column, however wide a terminal draws 
 fn Player.expect_stage_at(edit self, column: Size, row: Size) {
   shown = @frame()
   var meant = tui.Frame.new((shown.columns, shown.rows))
-  meant.put_frame(column, row, stage.draw(@app.game))
+  meant.put_frame(column, row, stage.draw(@app.game, @app.progress))
   expect shown.runs() == meant.runs()
 }
 
@@ -380,7 +380,7 @@ test "the window shows each cell of the stage, with its style" (
   for (move, ticks) in moves.first_items(8) {
     player.press(move.keys)
     for _ in 0..ticks % 16 { player.app.game.tick() }
-    expect player.frame().runs() == stage.draw(player.app.game).runs()
+    expect player.frame().runs() == stage.draw(player.app.game, player.app.progress).runs()
   }
 }
 
@@ -423,14 +423,14 @@ test "the stage stays in its place with each mark, card and speck that the game 
   for key in "  w a s d pr ".chars {
     player.press("{key}")
     player.expect_stage_at(column, row)
-    seen.add(stage.draw(player.app.game).text())
+    seen.add(stage.draw(player.app.game, player.app.progress).text())
   }
 
   while player.app.game.reading.due_word() is some(due) {
     if not due.has(player.app.game.reading.gaze) { player.press(" ") }
     for _ in 0..6 { player.app.game.tick() }
     player.expect_stage_at(column, row)
-    seen.add(stage.draw(player.app.game).text())
+    seen.add(stage.draw(player.app.game, player.app.progress).text())
   }
 
   expect ["(o)", "×", "·", "━", "~", "▓", "Paused", "The end"].all(mark => seen.contains(mark))
