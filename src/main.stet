@@ -55,8 +55,7 @@ fn run_on_screen(edit app: App) -> ui.Ending {
 fn open(options: Options) -> App {
   bytes = if options.file is some(file) { io.read(file.path()) } else { copy sample }
   text = text_file.decode(bytes) else fail error.other("that isn't a text file")
-  var progress = Progress.new(RecordFile.of(bytes))
-  progress.refresh()
+  progress = Progress.open(RecordFile.of(bytes))
   game = Game.new(text, options.page else progress.saved.bookmark) catch short {
     if short.pages == 0 { fail error.other("there are no words to read") }
     fail error.other("the text ends on page {short.pages}")

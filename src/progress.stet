@@ -1,12 +1,11 @@
 // What this sitting knows of its text's record, which other games may be changing too.
-import error
 import ./game { PageNumber }
 import ./record { Finish, Record }
 import ./record_file { RecordFile }
 
 // `saved` is the record as it was last read or written, and `unsaved` has the finishes that are
 // still to go in it. `failure` says why. `best_before` is the speed that the latest finish had to
-// beat.
+// beat. `was_damaged` lasts until the player has been told.
 pub type Progress {
   file: RecordFile,
   pub readonly saved: Frozen<Record>,
@@ -14,12 +13,43 @@ pub type Progress {
   pub readonly failure: Text? = none,
   pub readonly has_saved: Bool = false,
   pub readonly best_before: Size? = none,
+  pub readonly was_damaged: Bool = false,
 }
   claim (@failure is none) == @unsaved.is_empty()
 
 pub fn Progress.new(take file: RecordFile) -> Progress {
   Progress { file, saved: Frozen.of(Record.new()) }
 }
+
+// Reads the record as a game opens. If that fails, the game goes on, and its first save tries
+// again.
+pub fn Progress.open(take file: RecordFile) -> Progress {
+  var progress = Progress.new(file)
+  progress.load_first() catch _ {}
+  progress
+}
+
+// Only a damaged record needs the lock. Another game may have replaced it by the time that's had.
+fn Progress.load_first(edit self) {
+  if @file.read() is some(record) {
+    @saved = Frozen.of(record)
+  } else {
+    _lock = record_file.lock()
+    @load()
+  }
+}
+
+// The caller holds the lock.
+fn Progress.load(edit self) {
+  found = @file.read()
+  @saved = Frozen.of(found else Record.new())
+  if found is none {
+    @was_damaged = true
+    @file.set_aside()
+  }
+}
+
+pub fn Progress.dismiss_damage(edit self) { @was_damaged = false }
 
 // Returns the record with all of this sitting's finishes in it, saved or not.
 pub fn Progress.record(self) -> Record {
@@ -30,7 +60,7 @@ pub fn Progress.record(self) -> Record {
 
 pub fn Progress.best(self, page: PageNumber) -> Size? { @record().bests.get(page) }
 
-// Catches up with other games. If the record can't be read, the next save finds that out too.
+// Catches up with other games. A record that's damaged or can't be read is left to the next save.
 pub fn Progress.refresh(edit self) {
   found = @file.read() catch _ { return }
   if found is some(record) { @saved = Frozen.of(record) }
@@ -52,7 +82,7 @@ pub fn Progress.add(edit self, finish: Finish) {
 
 fn Progress.save(edit self, finish: Finish) {
   _lock = record_file.lock()
-  @saved = Frozen.of(@file.read() else fail error.other("the record is damaged"))
+  @load()
   var record = @record()
   @best_before = record.bests.get(finish.page)
   record.add(finish)

@@ -6,11 +6,7 @@ with Env = FakeEnv { vars: Map.of_pairs([("XDG_STATE_HOME", "state")]), argument
   Fs, Disk, FileInfo, FileControl = FakeDisk.new(),
   Log = FakeLog.new()
 
-fn open() -> Progress {
-  var progress = Progress.new(RecordFile.of("a text of six pages"))
-  progress.refresh()
-  progress
-}
+fn open() -> Progress { Progress.open(RecordFile.of("a text of six pages")) }
 
 fn Progress.finish(edit self, page: PageNumber, speed: Size) {
   @add(Finish { page, speed, is_last_page: page == 6 })
@@ -94,4 +90,56 @@ test "a power cut during a save leaves the old best or the new one" {
   progress.finish(1, 200)
   Disk.restart(each(0..10))
   expect open().best(1) == 200 or (progress.failure is not none and open().best(1) == 100)
+}
+
+// Saves a record with a best on page 1, and returns its path.
+fn saved_path() -> Text {
+  var progress = open()
+  progress.finish(1, 100)
+  Fs.files.keys()[0]
+}
+
+test "each damaged record is moved aside under a name of its own" {
+  path = saved_path()
+  for damaged in ["", "first", "second"] {
+    Fs.files[path] = copy damaged.bytes
+    progress = open()
+    expect progress.was_damaged and progress.record() == Record.new() and not open().was_damaged
+  }
+
+  aside = [1, 2, 3].map(number => Fs.files["{path}.damaged-{number}"].utf8_lossy())
+  expect aside == ["", "first", "second"] and Fs.files.size == 3
+}
+
+test "a record that's damaged during a sitting is moved aside by the next save" {
+  path = saved_path()
+  var progress = open()
+  Fs.files[path] = copy "damaged".bytes
+  progress.finish(1, 50)
+  expect progress.was_damaged and progress.best_before is none and progress.failure is none
+  expect open().best(1) == 50 and Fs.files["{path}.damaged-1"] == "damaged".bytes
+}
+
+test "a damaged record that can't be moved isn't saved over" {
+  path = saved_path()
+  Fs.files[path] = copy "damaged".bytes
+  Fs.denied = ["{path}.damaged-1"]
+  var progress = open()
+  progress.finish(1, 50)
+  expect progress.was_damaged and progress.failure is not none
+  expect Fs.files[path] == "damaged".bytes
+}
+
+test "games that find the same damage keep its bytes, and don't move each other's new record" {
+  Fs.files[saved_path()] = copy "damaged".bytes
+  were_saved = simulate(() => tasks.map_index(3, game => {
+    var progress = open()
+    progress.finish(2 + game, 200)
+    progress.failure is none
+  }))
+
+  expect Fs.files.values().has(copy "damaged".bytes)
+  for game, was_saved in were_saved {
+    if was_saved { expect open().best(2 + game) == 200 }
+  }
 }

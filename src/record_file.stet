@@ -30,6 +30,22 @@ pub fn RecordFile.read(self) -> Record? {
 // The file has the old record or the new one, however the game ends.
 pub fn RecordFile.write(self, record: Record) { io.save(@path(), @encode(record)) }
 
+// Moves the file to the first name that's free, so nothing that was set aside before is erased.
+pub fn RecordFile.set_aside(self) {
+  var number = 1
+  loop {
+    io.rename_new(
+      @path(),
+      "{folder()}/{@name}.damaged-{number}",
+    ) catch io.Error { reason: :exists, .. } {
+      number += 1
+      continue
+    }
+
+    return
+  }
+}
+
 // This is less than the time that the game has to stop after a signal.
 const longest_wait = 3s
 

@@ -165,3 +165,46 @@ test "a finish that can't be saved is reported, and the exit code is as usual" w
     expect sitting.process.stderr() == "{reason}\n"
   })
 }
+
+// Cuts the only record to half its length, and returns its path and what's left of it.
+fn cut_record() -> (Text, List<u8>) {
+  [file] = records().entry_list() else panic("there's one record")
+  half = copy file.value[..file.value.size / 2]
+  write_file(file.key, half)
+  (file.key, half)
+}
+
+test "a damaged record is kept, and the text starts afresh with a card that says so"
+    with scenarios {
+  with_eight(() => {
+    var first = Sitting("eight.txt")
+    _ = first.finish()
+    _ = first.quit()
+    (path, half) = cut_record()
+
+    var next = Sitting("eight.txt")
+    expect next.shows("Page 1") and next.shows("record was damaged") and not next.shows("best")
+    expect next.shows("The Speck in Your Eye") and next.shows("Press Space")
+    _ = next.finish()
+    expect not next.shows("damaged") and not next.shows("best")
+    expect records().size == 2 and records().has(path) and records().values().has(half)
+
+    var last = Sitting("eight.txt")
+    expect last.shows("Page 2") and not last.shows("damaged")
+  })
+}
+
+test "damage that a finish finds is reported until the clock is next started" with scenarios {
+  with_eight(() => {
+    var sitting = Sitting("eight.txt")
+    _ = sitting.finish()
+    _ = cut_record()
+    sitting.press("\r")
+    _ = sitting.finish()
+    expect sitting.shows("record was damaged") and not sitting.shows("Not saved")
+    sitting.press("r")
+    expect sitting.shows("record was damaged")
+    _ = sitting.finish()
+    expect not sitting.shows("damaged")
+  })
+}

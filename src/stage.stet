@@ -70,11 +70,17 @@ fn key_help(game: Game) -> Str {
 fn before_page(game: Game, progress: Progress) -> List<Line> {
   var lines = if game.page_number == game.first_page { instructions() } else { next_up(game) }
   if progress.best(game.page_number) is some(best) { lines.append([your_best(best), :blank]) }
+  lines.append(damage_notice(progress))
   lines.push(:prompt("Press Space to start the clock"))
   lines
 }
 
 fn your_best(speed: Size) -> Line { :plain("Your best: {speed} a minute") }
+
+fn damage_notice(progress: Progress) -> List<Line> {
+  if not progress.was_damaged { return [] }
+  [:warning("The record was damaged, so this text starts afresh."), :blank]
+}
 
 fn instructions() -> List<Line> {
   [
@@ -137,6 +143,7 @@ fn results(game: Game, progress: Progress) -> List<Line> {
     ])
   }
 
+  lines.append(damage_notice(progress))
   if progress.failure is not none { lines.append([:warning("Not saved"), :blank]) }
   if game.total() != score and summary(game.total()) is some(total) {
     lines.append([:plain("In all, {total}"), :blank])

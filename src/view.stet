@@ -160,6 +160,8 @@ fn press(edit app: App, key: Key) {
     else => {}
   }
 
+  if app.game.phase == :playing { app.progress.dismiss_damage() }
+
   // The card has the best that any game has saved by now.
   if app.game.phase == :ready { app.progress.refresh() }
 }
