@@ -2,6 +2,7 @@
 import unicode
 import extra/tui { Color, Frame, Style }
 import ./field { Cell }
+import ./page_list { PageList }
 import ./reading { Reading, is_hidden, ticks_to_read }
 import ./speck { Speck }
 
@@ -58,6 +59,30 @@ pub fn card(specks: [Speck], lines: [Line]) -> Frame {
     }
 
     frame.put((field.columns - tui.display_width(text)) / 2 - 1, top + index, " {text} ", style)
+  }
+
+  frame
+}
+
+// The selection has a pointer, so it shows without color too.
+pub fn list(shown: PageList) -> Frame {
+  var frame = hazy_paper([])
+  pages = shown.visible_pages()
+  digits = "{shown.page_count}".size
+  for index, number in pages {
+    is_selected = number == shown.selected_page()
+    pointer = if is_selected { ">" } else { " " }
+    speed = if shown.record.bests.get(number) is some(best) { "{best} a minute" } else { "" }
+    mark = if number == shown.record.bookmark { "bookmark" } else { "" }
+    line = " {pointer} Page {"{number}".pad_end(digits)}   {speed.pad_start(12)}   {mark}"
+    style = Style { color: ink, background: if is_selected { highlight } else { paper } }
+    frame.put(field.text_left, 1 + index, line.pad_end(field.text_columns), style)
+  }
+
+  (column, faded) = (field.text_left + 3, Style { color: faded_ink, background: paper })
+  if shown.top > 0 { frame.put(column, 0, "More above", faded) }
+  if shown.top + pages.size < shown.pages.size {
+    frame.put(column, field.rows - 1, "More below", faded)
   }
 
   frame

@@ -2,6 +2,7 @@
 import extra/tui { Frame, Style }
 import ./field
 import ./game { Game }
+import ./page_list { PageList }
 import ./paint { Line }
 import ./progress { Progress }
 import ./reading { tick_time }
@@ -38,6 +39,16 @@ pub fn draw(game: Game, progress: Progress) -> Frame {
   frame
 }
 
+pub fn draw_list(list: PageList) -> Frame {
+  var frame = Frame.new((columns, rows))
+  heading = "{list.record.bests.size} of {list.page_count} pages finished"
+  frame.put(1, 0, heading, Style { bold: true })
+  frame.put_frame(0, 1, paint.list(list))
+  keys = "Up/Down move   Page Up/Down jump   Enter open   Esc or L back   Q quit"
+  frame.put(1, rows - 1, keys, Style { dim: true })
+  frame
+}
+
 fn draw_status(edit frame: Frame, game: Game) {
   // The speed and the clock are this page's.
   claim before Score.words_per_minute(shown) {
@@ -59,11 +70,11 @@ fn draw_status(edit frame: Frame, game: Game) {
 
 fn key_help(game: Game) -> Str {
   match game.phase {
-    :ready => "Space start   Q quit"
+    :ready => "Space start   L list   Q quit"
     :playing => "Space next word   Arrows move   W A S D glance   Esc pause"
     :paused => "Space go on   R start this page again   Q quit"
-    :scored if game.next_page is none => "R read this page again   Q quit"
-    :scored => "Enter next page   R read this page again   Q quit"
+    :scored if game.next_page is none => "R read this page again   L list   Q quit"
+    :scored => "Enter next page   R read this page again   L list   Q quit"
   }
 }
 

@@ -3,6 +3,7 @@ import extra/term_ui as ui
 import extra/tui { Key, Style }
 import ./eye { Move }
 import ./game { Game, Phase }
+import ./page_list { PageList }
 import ./progress { Progress }
 import ./reading { is_one_look, is_one_tick, tick_time }
 import ./record { Finish }
@@ -22,22 +23,27 @@ table move_for(key: Key) -> Move? {
 }
 
 // `origin` is the column and row of the stage's top left corner in the window. `is_cut_off` means
-// that the stage doesn't fit there, and a notice is shown in its place.
+// that the stage doesn't fit there, and a notice is shown in its place. While there's a `list`,
+// it's shown in place of the game.
 pub type App {
   pub readonly game: Game,
   pub readonly progress: Progress,
+  list: PageList? = none,
   origin: (Size, Size) = (0, 0),
   is_cut_off: Bool = false,
 }
+  // The list never hides a page that's being read.
+  claim @list is none or @game.phase is :ready | :scored
 
 pub fn App.new(take game: Game, take progress: Progress) -> App { App { game, progress } }
 
 // This runs again after every key, timer or resize.
 pub fn show(edit app: App) {
-  // The eye moves, and a page is turned or restarted, only for a key. The game is never replaced.
+  // The eye moves, and a page is opened or restarted, only for a key. The game is never replaced.
   claim never uses Game.move_eye except [press]
   claim never uses Game.turn_page except [press]
   claim never uses Game.restart_page except [press]
+  claim never uses Game.open_page except [press]
   claim never uses Game.new
 
   // The clock moves only when its timer says so, and then by one tick.
@@ -94,7 +100,11 @@ fn draw(edit app: App, window_columns: Size, window_rows: Size) {
   claim steady.show.calls.size <= 1 and (steady.show never called or show_notice never called)
   claim before stage.draw(game, _) { game == (old app).game }
   claim before steady.show(_, _, frame) {
-    last stage.draw returned drawn and identical(frame, drawn)
+    if (old app).list is none {
+      last stage.draw returned drawn and identical(frame, drawn)
+    } else {
+      last stage.draw_list returned drawn and identical(frame, drawn)
+    }
   }
 
   // The clock never runs on while the stage is cut off.
@@ -110,12 +120,14 @@ fn draw(edit app: App, window_columns: Size, window_rows: Size) {
   (column, row) = app.origin
   (columns, rows) = (column + stage.columns, row + stage.rows)
   app.is_cut_off = window_columns < columns or window_rows < rows
-  if not app.is_cut_off {
-    return steady.show(column, row, stage.draw(app.game, app.progress))
-  }
+  if not app.is_cut_off { return steady.show(column, row, app.stage()) }
 
   app.game.pause()
   show_notice(columns, rows, app.game.phase)
+}
+
+fn App.stage(self) -> tui.Frame {
+  if @list is some(list) { stage.draw_list(list) } else { stage.draw(@game, @progress) }
 }
 
 fn show_notice(columns: Size, rows: Size, phase: Phase) {
@@ -144,12 +156,14 @@ fn press(edit app: App, key: Key) {
     }
   }
 
-  // At other times, only R and Enter change the page, and Enter only once it's finished.
+  // At other times, only R and Enter change the page, and Enter only once it's finished, or from
+  // the list.
   claim if (old app).game.phase != :playing and key != :char('r') {
     app.game.reading == (old app).game.reading
-      or (key == :enter and (old app).game.reading.is_finished())
+      or (key == :enter and ((old app).game.reading.is_finished() or (old app).list is not none))
   }
 
+  if app.list is not none { return press_in_list(edit app, key) }
   match (app.game.phase, key) {
     (:playing, :escape | :char('p' | 'q')) => app.game.pause()
     (:playing, _) => if move_for(key) is some(move) { app.game.move_eye(move) }
@@ -157,6 +171,7 @@ fn press(edit app: App, key: Key) {
     (:ready | :paused, :char(' ') | :enter) | (:paused, :escape | :char('p')) => app.game.start()
     (:paused | :scored, :char('r')) => app.game.restart_page()
     (:scored, :enter) => app.game.turn_page()
+    (:ready | :scored, :char('l')) => return open_list(edit app)
     else => {}
   }
 
@@ -164,4 +179,28 @@ fn press(edit app: App, key: Key) {
 
   // The card has the best that any game has saved by now.
   if app.game.phase == :ready { app.progress.refresh() }
+}
+
+fn open_list(edit app: App) {
+  app.progress.refresh()
+  app.list = PageList.new(app.progress.record(), app.game.count_pages(), app.game.page_number)
+}
+
+fn press_in_list(edit app: App, key: Key) {
+  edit list = app.list else return
+  match key {
+    :up => list.move(:up)
+    :down => list.move(:down)
+    :page_up => list.move(:page_up)
+    :page_down => list.move(:page_down)
+    :enter => {
+      // The page may be gone, if another version of the game set the text in more pages.
+      app.game.open_page(list.selected_page()) catch _ { return }
+      app.list = none
+      app.progress.refresh()
+    }
+    :escape | :char('l') => app.list = none
+    :char('q') => ui.quit()
+    else => {}
+  }
 }

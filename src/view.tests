@@ -362,11 +362,16 @@ test "each letter and speck is in its own column, however wide a terminal draws 
   }
 }
 
+fn Player.drawn(self) -> tui.Frame {
+  if @app.list is some(list) { return stage.draw_list(list) }
+  stage.draw(@app.game, @app.progress)
+}
+
 // Expects the window to have each cell of the stage, with its style, and nothing else.
 fn Player.expect_stage_at(edit self, column: Size, row: Size) {
   shown = @frame()
   var meant = tui.Frame.new((shown.columns, shown.rows))
-  meant.put_frame(column, row, stage.draw(@app.game, @app.progress))
+  meant.put_frame(column, row, @drawn())
   expect shown.runs() == meant.runs()
 }
 
@@ -380,7 +385,7 @@ test "the window shows each cell of the stage, with its style" (
   for (move, ticks) in moves.first_items(8) {
     player.press(move.keys)
     for _ in 0..ticks % 16 { player.app.game.tick() }
-    expect player.frame().runs() == stage.draw(player.app.game, player.app.progress).runs()
+    expect player.frame().runs() == player.drawn().runs()
   }
 }
 
@@ -444,6 +449,7 @@ table Press | keys: Str {
   glance    | "d"
   pause     | "p"
   restart   | "r"
+  list      | "l"
 }
 
 test "no keys break a game" (presses: List<(Press, Bool)>) {
@@ -452,5 +458,81 @@ test "no keys break a game" (presses: List<(Press, Bool)>) {
     player.press(press.keys)
     if waits { player.wait(1) }
     expect player.screen().lines().size == stage.rows
+  }
+}
+
+test "L opens the list from a card or the results, just where the line of keys has it" {
+  phase = each(Phase.all)
+  var player = Player.in_phase(phase)
+  before = player.screen()
+  works = phase is :ready | :scored
+  expect before.contains("L list") == works
+  player.press(each("l", "L"))
+  expect player.screen().contains("pages finished") == works
+  if works { player.press(each("\x1b", "l")) }
+  expect player.screen() == before
+}
+
+test "no other key does anything in the list, and Q quits" {
+  var player = Player.in_phase(each(:ready, :scored))
+  player.press("l")
+  game = player.app.game
+  before = player.screen()
+  for code in 1..128 {
+    key = "{Char(u8(code))}"
+    if not "lLqQ\r\x1b\x03\x1a".contains(key) { player.press(key) }
+    expect player.app.game == game and player.screen() == before
+  }
+
+  player.press("q")
+  expect player.session.has_quit()
+}
+
+test "a list that's out of sight takes no keys, and comes back as it was" {
+  var player = Player.in_phase(:scored)
+  player.press("l")
+  before = player.screen()
+  player.resize(71, 21)
+  player.press(each("\r", "\x1b[B", "\x1b", "l"))
+  player.resize(72, 21)
+  expect player.screen() == before
+}
+
+// Returns the lines of the screen that aren't blank, with one space between words.
+fn Player.lines(edit self) -> List<Text> {
+  @screen().lines().map(line => line.words().list().join(" ")).filter(line => not line.is_empty())
+}
+
+test "a long list scrolls in the smallest window, and shows none of the text" {
+  var player = Player.new("secret\n\n".repeat(7 * 1200))
+  for page in 1001..=1040 {
+    player.app.progress.add(Finish { page, speed: page - 1001, is_last_page: false })
+  }
+
+  player.press("l")
+  (up, down, page_up, page_down) = ("\x1b[A", "\x1b[B", "\x1b[5~", "\x1b[6~")
+  for (key, first, selected) in [
+    (down, 1025, 1041),
+    (page_up, 1008, 1024),
+    (down, 1009, 1025),
+    (page_up, 1001, 1008),
+    (page_up, 1001, 1001),
+    (up, 1001, 1001),
+    (page_down, 1018, 1018),
+    (up, 1017, 1017),
+    (page_down, 1025, 1034),
+    (page_down, 1025, 1041),
+  ] {
+    player.press(key)
+    var meant: List<Text> = ["40 of 1200 pages finished"]
+    if first > 1001 { meant.push("More above") }
+    for page in first..first + 17 {
+      detail = if page == 1041 { "bookmark" } else { "{page - 1001} a minute" }
+      meant.push("{if page == selected { "> " } else { "" }}Page {page} {detail}")
+    }
+
+    if first < 1025 { meant.push("More below") }
+    meant.push("Up/Down move Page Up/Down jump Enter open Esc or L back Q quit")
+    expect player.lines() == meant
   }
 }
