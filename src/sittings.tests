@@ -1,7 +1,9 @@
 // These tests run whole games, one after another and side by side, on a simulated machine.
 import extra/tui
 import server/scenarios { HostProcess, main_host, remove_file, start_command, wait, write_file }
+import ./game { Game }
 import ./main
+import ./paint
 
 // Its first page has seven words, and its second has one.
 const eight = "a\n\n".repeat(8)
@@ -53,7 +55,8 @@ fn Sitting.number_before(edit self, words: Str) -> Int {
   before.replace("▓", " ").words().last()?.to_int() else panic("no number is before {words}")
 }
 
-// Plays from the card to the results, with no glance unless it's slow. Returns the speed.
+// Plays from the card to the results, and returns the speed. It glances only at the start of a slow
+// try, and when a speck is in the way.
 fn Sitting.finish(edit self, is_slow: Bool = false) -> Int {
   @press(" ")
   if is_slow {
@@ -67,9 +70,12 @@ fn Sitting.finish(edit self, is_slow: Bool = false) -> Int {
     if @number_before(" of ") > words_read {
       words_read += 1
       @press(" ")
+    } else if @shows("~") {
+      @press("s")
+      @press(" ")
     }
 
-    wait(200ms)
+    wait(100ms)
   }
 
   @number_before(" words a minute")
@@ -206,5 +212,152 @@ test "damage that a finish finds is reported until the clock is next started" wi
     expect sitting.shows("record was damaged")
     _ = sitting.finish()
     expect not sitting.shows("damaged")
+  })
+}
+
+// Opens the list, and returns its heading and rows with one space between words.
+fn Sitting.list(edit self) -> List<Text> {
+  @press("l")
+  lines = @screen().lines().map(line => line.words().list().join(" "))
+  lines.filter(line => not line.is_empty() and not line.ends_with("Q quit"))
+}
+
+const up = "\x1b[A"
+const down = "\x1b[B"
+const essay: [u8] = embed "sample.txt"
+
+test "the essay's bookmark follows what's finished, and the list opens any of it" with scenarios {
+  set_time_limit(120s)
+  with_eight(() => {
+    var first = Sitting(""), speeds = List<Int>()
+    for page in 1..=3 {
+      if page > 1 { first.press("\r") }
+      speeds.push(first.finish())
+    }
+
+    expect first.quit().last() == "Your bookmark is at page 4 of 6."
+    for (page, bookmark) in [(2, 4), (5, 6)] {
+      var sitting = Sitting("--page {page}")
+      speeds.push(sitting.finish())
+      expect sitting.quit().last() == "Your bookmark is at page {bookmark} of 6."
+    }
+
+    before = records()
+    var unfinished = Sitting("")
+    unfinished.press(" ")
+    wait(1s)
+    expect unfinished.shows("Page 6") and unfinished.shows(" 1 of ")
+    unfinished.press("q")
+    expect unfinished.quit().is_empty() and records() == before
+
+    var last = Sitting("")
+    expect last.list() == [
+      "4 of 6 pages finished",
+      "Page 1 {speeds[0]} a minute",
+      "Page 2 {max(speeds[1], speeds[3])} a minute",
+      "Page 3 {speeds[2]} a minute",
+      "Page 5 {speeds[4]} a minute",
+      "> Page 6 bookmark",
+    ]
+
+    listed = last.screen()
+    last.press(down)
+    expect last.screen() == listed
+    last.press("{up}{up}\r")
+    expect last.shows("Page 3") and last.has_line("Your best: {speeds[2]} a minute")
+    specks = Game.new(essay.utf8_lossy(), 3).reading.specks
+    expect specks.size == 3 and last.screen().count("▓") == paint.card(specks, []).text().count("▓")
+
+    last.press(" l")
+    expect last.shows("The old doctors") and not last.shows("pages finished")
+    last.press("pl")
+    expect last.shows("Paused") and not last.shows("pages finished")
+  })
+}
+
+// Returns the tenths of a second that the screen has just after some words.
+fn Sitting.time_after(edit self, words: Str) -> Int {
+  screen = @screen()
+  time = screen.cut_text("{words} 0:").1 else panic("there's no {words} in {screen}")
+  time.first_bytes(4).replace(".", "").to_int() else panic("no time is after {words}")
+}
+
+test "the total has each page once, however I move between them" with scenarios {
+  with_eight(() => {
+    var sitting = Sitting("eight.txt")
+    first_speed = sitting.finish()
+    sitting.press("\r")
+    expect sitting.finish() == 375
+    results = sitting.screen()
+    expect sitting.list().size == 3
+    sitting.press("\x1b")
+    expect sitting.screen() == results
+
+    sitting.press("l{up}\r")
+    expect sitting.finish(is_slow: true) < first_speed
+
+    // Page 2 took 0.16 s, and each time is rounded down.
+    in_all = sitting.time_after("In all, 8 words in")
+    expect in_all - sitting.time_after("7 words in") is 1 | 2
+
+    sitting.press("\r")
+    expect sitting.finish() == 375 and sitting.time_after("In all, 8 words in") == in_all
+    expect sitting.list() == [
+      "2 of 2 pages finished",
+      "Page 1 {first_speed} a minute bookmark",
+      "> Page 2 375 a minute",
+    ]
+  })
+}
+
+test "three games share a record, and what they showed outlasts SIGKILL" with scenarios {
+  with_eight(() => {
+    var first = Sitting("eight.txt --page 2"), second = Sitting("eight.txt --page 2")
+    var third = Sitting("eight.txt --page 1")
+    expect first.finish() == 375
+    expect second.finish(is_slow: true) < 375 and second.has_line("Your best: 375 a minute")
+    speed = third.finish()
+    expect first.list()[0] == "2 of 2 pages finished"
+    first.press("l")
+    for process in [first.process, second.process, third.process] { process.signal(:kill) }
+
+    var next = Sitting("eight.txt")
+    expect next.shows("Page 2")
+    expect next.list()
+      == ["2 of 2 pages finished", "Page 1 {speed} a minute", "> Page 2 375 a minute bookmark"]
+  })
+}
+
+test "the next save that works includes a finish that wasn't saved" with scenarios {
+  with_eight(() => {
+    write_file("state", "an ordinary file")
+    var sitting = Sitting("eight.txt")
+    speed = sitting.finish()
+    expect sitting.shows("Not saved")
+    expect sitting.list()
+      == ["1 of 2 pages finished", "> Page 1 {speed} a minute", "Page 2 bookmark"]
+
+    remove_file("state")
+    write_file("state/other", "")
+    sitting.press("l\r")
+    expect sitting.finish() == 375 and not sitting.shows("Not saved")
+    expect sitting.quit().last() == "Your bookmark is at page 1 of 2."
+    expect sitting.process.stderr() == ""
+
+    var next = Sitting("eight.txt")
+    expect next.list()[1..] == ["> Page 1 {speed} a minute bookmark", "Page 2 375 a minute"]
+  })
+}
+
+test "if only the first finish was saved, leaving gives its bookmark and the reason"
+    with scenarios {
+  with_eight(() => {
+    var sitting = Sitting("eight.txt")
+    _ = sitting.finish()
+    main_host().edit_disk(disk => disk.free_bytes = 0)
+    sitting.press("\r")
+    _ = sitting.finish()
+    [_, bookmark, reason] = sitting.quit() else panic("three lines are printed")
+    expect bookmark == "Your bookmark is at page 2 of 2." and reason.contains("wasn't saved")
   })
 }
