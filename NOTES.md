@@ -39,7 +39,8 @@
 - The remark on the results goes by that try's speed, and changes at 60, 90, 120 and 150 words a minute.
 - A text's contents are its bytes, so the same words in another encoding have another record.
 - The record is read again for each card, list and finish, and on leaving, so they show what other games have saved. If it can't be read, they go by what was read last.
-- Damage is dealt with when a game opens and when a page is finished. The card or the results then say so, until the clock is next started.
+- Damage is dealt with when a game takes over the terminal and when a page is finished. The card or the results then say so, until the clock is next started.
 - A damaged record that can't be moved stays where it is, and nothing is saved over it.
 - A save waits up to 3 seconds for other games to finish theirs, and then counts as not saved.
 - Finishes that weren't saved are added to the record in the order that they were played. The bookmark that's printed on leaving is the saved one, without them.
+- If the bookmark is past the text's end, as it could be if a later version broke pages elsewhere, the game opens at page 1. Enter does nothing on such a page in the list.

@@ -42,6 +42,8 @@ const time_to_stop = 5s
 fn run_on_screen(edit app: App) -> ui.Ending {
   options = ui.Options { uses_mouse: false, uses_alt: false }
   (ending, received) = terminal.full_screen(time_to_stop, screen => with ScreenIo = screen.io() {
+    // This waits until now, so that there's sure to be a card to say what was found.
+    app.check_for_damage()
     ui.run(edit app, options, (edit draft, edit provider) => with ui.View = edit provider {
       view.show(edit draft)
     })
@@ -52,16 +54,22 @@ fn run_on_screen(edit app: App) -> ui.Ending {
   ending
 }
 
-fn open(options: Options) -> App {
-  bytes = if options.file is some(file) { io.read(file.path()) } else { copy sample }
+fn open_game(bytes: [u8], page: PageNumber) -> Game {
   text = text_file.decode(bytes) else fail error.other("that isn't a text file")
-  progress = Progress.open(RecordFile.of(bytes))
-  game = Game.new(text, options.page else progress.saved.bookmark) catch short {
+  Game.new(text, page) catch short {
     if short.pages == 0 { fail error.other("there are no words to read") }
     fail error.other("the text ends on page {short.pages}")
   }
+}
 
-  App.new(game, progress)
+fn open(options: Options) -> App {
+  bytes = if options.file is some(file) { io.read(file.path()) } else { copy sample }
+  var progress = Progress.new(RecordFile.of(bytes))
+  progress.refresh()
+  if options.page is some(page) { return App.new(open_game(bytes, page), progress) }
+
+  // The bookmark may be past the end, if another version of the game set the text in more pages.
+  App.new(open_game(bytes, progress.saved.bookmark) catch _ { open_game(bytes, 1) }, progress)
 }
 
 fn say_goodbye(game: Game, take progress: Progress) {

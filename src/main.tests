@@ -4,6 +4,7 @@ import system { FakeDisk, FakeEnv, FakeLog, FakeStdin, FakeStdout }
 import tasks
 import unix { FakeTerminal }
 import extra/tui
+import ./record { Finish }
 
 fn disk_with_book() -> FakeDisk {
   var disk = FakeDisk.new()
@@ -192,4 +193,13 @@ test "a signal that comes during a save doesn't lose the finish" {
   )
 
   expect Signals.exit_signal == :term and has_printed(first_try)
+}
+
+test "a bookmark that's past the end opens page 1, and its row in the list opens nothing" {
+  var progress = Progress.new(RecordFile.of("a\n\n".repeat(8)))
+  progress.add(Finish { page: 2, speed: 100, is_last_page: false })
+  expect play_eight("l\rq") == 0 and Signals.exit_signal is none
+  shown = screens()
+  expect shown[0].contains("Page 1") and shown.any(screen => screen.contains("> Page 3"))
+  expect not shown.any(screen => screen.contains("A comma"))
 }

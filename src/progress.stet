@@ -21,22 +21,14 @@ pub fn Progress.new(take file: RecordFile) -> Progress {
   Progress { file, saved: Frozen.of(Record.new()) }
 }
 
-// Reads the record as a game opens. If that fails, the game goes on, and its first save tries
-// again.
-pub fn Progress.open(take file: RecordFile) -> Progress {
-  var progress = Progress.new(file)
-  progress.load_first() catch _ {}
-  progress
-}
+// Moves a damaged record aside. If that fails, the game goes on, and its first save tries again.
+pub fn Progress.check_for_damage(edit self) {
+  is_damaged = (@file.read() is none) catch _ { false }
+  if not is_damaged { return }
 
-// Only a damaged record needs the lock. Another game may have replaced it by the time that's had.
-fn Progress.load_first(edit self) {
-  if @file.read() is some(record) {
-    @saved = Frozen.of(record)
-  } else {
-    _lock = record_file.lock()
-    @load()
-  }
+  // Another game may replace the record before this has the lock, so it's read again.
+  _lock = record_file.lock() catch _ { return }
+  @load() catch _ {}
 }
 
 // The caller holds the lock.

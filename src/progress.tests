@@ -6,7 +6,12 @@ with Env = FakeEnv { vars: Map.of_pairs([("XDG_STATE_HOME", "state")]), argument
   Fs, Disk, FileInfo, FileControl = FakeDisk.new(),
   Log = FakeLog.new()
 
-fn open() -> Progress { Progress.open(RecordFile.of("a text of six pages")) }
+fn open() -> Progress {
+  var progress = Progress.new(RecordFile.of("a text of six pages"))
+  progress.refresh()
+  progress.check_for_damage()
+  progress
+}
 
 fn Progress.finish(edit self, page: PageNumber, speed: Size) {
   @add(Finish { page, speed, is_last_page: page == 6 })

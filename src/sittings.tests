@@ -1,6 +1,8 @@
 // These tests run whole games, one after another and side by side, on a simulated machine.
 import extra/tui
-import server/scenarios { HostProcess, main_host, remove_file, start_command, wait, write_file }
+import server/scenarios {
+  HostProcess, main_host, remove_file, run_command, start_command, wait, write_file,
+}
 import ./game { Game }
 import ./main
 import ./paint
@@ -187,6 +189,10 @@ test "a damaged record is kept, and the text starts afresh with a card that says
     _ = first.finish()
     _ = first.quit()
     (path, half) = cut_record()
+
+    // A game that shows no card leaves the damage for one that does.
+    expect run_command("eight.txt").exit_code == 1
+    expect run_command("eight.txt --page 3", has_terminal: true).exit_code == 1
 
     var next = Sitting("eight.txt")
     expect next.shows("Page 1") and next.shows("record was damaged") and not next.shows("best")

@@ -37,6 +37,8 @@ pub type App {
 
 pub fn App.new(take game: Game, take progress: Progress) -> App { App { game, progress } }
 
+pub fn App.check_for_damage(edit self) { @progress.check_for_damage() }
+
 // This runs again after every key, timer or resize.
 pub fn show(edit app: App) {
   // The eye moves, and a page is opened or restarted, only for a key. The game is never replaced.
