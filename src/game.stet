@@ -23,9 +23,7 @@ pub type Game {
   claim (@phase == :scored) == @reading.is_finished()
   // A finished try replaces the one before it, and no part of a page ever counts.
   claim if @reading.is_finished() { @latest_tries.get(@page_number) == Score.of(@reading) }
-  claim every number, score in @latest_tries {
-    nth_page(@text.value, number) is some(page) and score.words == page.words.size
-  }
+  claim are_whole_pages(@text.value, @latest_tries)
   // A page is the same however it was reached.
   claim nth_page(@text.value, @page_number) == @reading.page
   // The next page takes up the text just where this one ends.
@@ -66,14 +64,26 @@ pub fn Game.new(take text: Text, page_number: PageNumber = 1) -> Game {
 // Each page takes up the text where the one before it ends.
 spec fn nth_page(text: Str, number: Int) -> Page? {
   if number <= 1 { return Page.at(text, 0) }
-  Page.at(text, (try nth_page(text, number - 1)).end)
+  previous = try nth_page(text, number - 1)
+  if text.is_boundary(previous.end) { Page.at(text, previous.end) } else { none }
+}
+
+spec fn are_whole_pages(text: Str, tries: Map<PageNumber, Score>) -> Bool {
+  every number, score in tries {
+    nth_page(text, number) is some(page) and score.words == page.words.size
+  }
 }
 
 fn find_page(text: Str, number: PageNumber) -> Page {
   claim if succeeds { nth_page(text, number) == result }
 
   var page = Page.at(text, 0) else fail TooShort { pages: 0 }
-  for pages in 1..number { page = Page.at(text, page.end) else fail TooShort { pages } }
+  for pages in 1..number {
+    invariant nth_page(text, pages) == page
+
+    page = Page.at(text, page.end) else fail TooShort { pages }
+  }
+
   page
 }
 
@@ -84,6 +94,9 @@ fn open(
   take page: Page,
   take latest_tries: Map<PageNumber, Score>,
 ) -> Game {
+  proved require nth_page(text.value, page_number) == page
+  proved require are_whole_pages(text.value, latest_tries)
+
   next_page = Page.at(text.value, page.end)
   reading = Reading.new(page, Kind.all.first_items(page_number))
   Game { text, first_page, page_number, reading, next_page, latest_tries }
@@ -174,7 +187,12 @@ pub fn Game.count_pages(self) -> PageNumber {
   claim nth_page(@text.value, result) is not none and nth_page(@text.value, result + 1) is none
 
   var count = @page_number, end = @reading.page.end
-  while Page.at(@text.value, end) is some(page) { (count, end) = (count + 1, page.end) }
+  while Page.at(@text.value, end) is some(page) {
+    invariant nth_page(@text.value, count) is some(counted) and counted.end == end
+
+    (count, end) = (count + 1, page.end)
+  }
+
   count
 }
 

@@ -184,6 +184,8 @@ fn press(edit app: App, key: Key) {
 }
 
 fn open_list(edit app: App) {
+  proved require app.game.phase is :ready | :scored
+
   app.progress.refresh()
   app.list = PageList.new(app.progress.record(), app.game.count_pages(), app.game.page_number)
 }
