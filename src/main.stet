@@ -26,6 +26,12 @@ Options is cli.Cli { file as "FILE", page as "-p --page N" }
 claim never uses Game.tick except [view.show]
 claim never uses Game.move_eye except [view.show]
 
+// Only a save writes a record, and only one that's damaged is moved. No file is ever removed.
+claim never uses files except [files.read, RecordFile.write, RecordFile.set_aside, record_file.lock]
+claim never uses RecordFile.write except [Progress.save]
+claim never uses RecordFile.set_aside except [Progress.load]
+claim never uses Progress.add except [view.show]
+
 // Nothing but the view puts anything in the window.
 claim never uses ui.View except [view.show, ui.run]
 claim before view.draw(_, _, _) inside ui.with_size { view.draw never called }

@@ -1,6 +1,6 @@
 // What this sitting knows of its text's record, which other games may be changing too.
 import ./game { PageNumber }
-import ./record { Finish, Record }
+import ./record { Finish, Record, is_fastest_of }
 import ./record_file { RecordFile }
 
 // `saved` is the record as it was last read or written, and `unsaved` has the finishes that are
@@ -16,6 +16,7 @@ pub type Progress {
   pub readonly was_damaged: Bool = false,
 }
   claim (@failure is none) == @unsaved.is_empty()
+  claim every method except [add, save] { @unsaved == old @unsaved }
 
 pub fn Progress.new(take file: RecordFile) -> Progress {
   Progress { file, saved: Frozen.of(Record.new()) }
@@ -33,6 +34,8 @@ pub fn Progress.check_for_damage(edit self) {
 
 // The caller holds the lock.
 fn Progress.load(edit self) {
+  claim before RecordFile.set_aside(_) { last RecordFile.read returned none }
+
   found = @file.read()
   @saved = Frozen.of(found else Record.new())
   if found is none {
@@ -45,8 +48,15 @@ pub fn Progress.dismiss_damage(edit self) { @was_damaged = false }
 
 // Returns the record with all of this sitting's finishes in it, saved or not.
 pub fn Progress.record(self) -> Record {
+  claim is_fastest_of(result, @saved.value, @unsaved)
+
   var record = copy @saved.value
-  for finish in @unsaved { record.add(finish) }
+  for index, finish in @unsaved {
+    invariant is_fastest_of(record, @saved.value, @unsaved[..index])
+
+    record.add(finish)
+  }
+
   record
 }
 
@@ -60,6 +70,13 @@ pub fn Progress.refresh(edit self) {
 
 // Judges a finish against the record as it is now, and saves it if it can.
 pub fn Progress.add(edit self, finish: Finish) {
+  // A finish is either saved, with all of those that were waiting, or left waiting behind them.
+  claim if Progress.save(_, finish) returned _ {
+    @failure is none
+  } else {
+    @unsaved == old @unsaved + [finish]
+  }
+
   // A signal that comes meanwhile mustn't cut the save short.
   as_cleanup(() => {
     // The save may fail before it has read the record.
@@ -73,6 +90,22 @@ pub fn Progress.add(edit self, finish: Finish) {
 }
 
 fn Progress.save(edit self, finish: Finish) {
+  // The record is read once the lock is had, and what's written is built on that.
+  claim before RecordFile.read(file) { file == old @file and record_file.lock returned _ }
+  claim before RecordFile.write(file, written) {
+    file == old @file
+      and last RecordFile.read returned found
+      and if found is some(was) {
+        is_fastest_of(written, was, old @unsaved + [finish])
+      } else {
+        RecordFile.set_aside returned _
+          and is_fastest_of(written, Record.new(), old @unsaved + [finish])
+      }
+  }
+
+  claim succeeds == (RecordFile.write returned _)
+  claim @unsaved == if succeeds { [] } else { old @unsaved }
+
   _lock = record_file.lock()
   @load()
   var record = @record()

@@ -33,8 +33,23 @@ pub fn Record.new() -> Record {
 }
 
 // No best has been lost or lowered.
-pub spec fn keeps_bests(before: Record, after: Record) -> Bool {
+spec fn keeps_bests(before: Record, after: Record) -> Bool {
   every page, best in before.bests { after.bests.get(page) is some(kept) and kept >= best }
+}
+
+// The page's best is at least as fast as this finish.
+spec fn includes(record: Record, finish: Finish) -> Bool {
+  record.bests.get(finish.page) is some(best) and best >= finish.speed
+}
+
+// Each best is the fastest of the one before and of that page's finishes.
+pub spec fn is_fastest_of(record: Record, before: Record, finishes: [Finish]) -> Bool {
+  keeps_bests(before, record)
+    and (every finish in finishes { includes(record, finish) })
+    and every page, best in record.bests {
+      before.bests.get(page) == best
+        or any finish in finishes { finish.page == page and finish.speed == best }
+    }
 }
 
 pub fn Record.add(edit self, finish: Finish) {

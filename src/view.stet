@@ -52,6 +52,13 @@ pub fn show(edit app: App) {
   claim before Game.tick(_) { last ui.every(_, period) returned true and period == 40ms }
   claim Game.tick.calls.size <= 1
 
+  // The tick that finishes a page puts that try in the record, and nothing else adds to it.
+  claim (Progress.add called) == (Game.tick called and app.game.phase == :scored)
+  claim Progress.add.calls.size <= 1
+  claim every Progress.add(_, finish) returned _ {
+    app.game.phase == :scored and finish == Finish.of(app.game)
+  }
+
   // Nothing else changes the page, and it stays where it is while it's being read.
   claim if press never called {
     if Game.tick called {
