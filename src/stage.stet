@@ -40,6 +40,8 @@ pub fn draw(game: Game, progress: Progress) -> Frame {
 }
 
 pub fn draw_list(list: PageList) -> Frame {
+  claim never uses paint.page
+
   var frame = Frame.new((columns, rows))
   heading = "{list.record.bests.size} of {list.page_count} pages finished"
   frame.put(1, 0, heading, Style { bold: true })
