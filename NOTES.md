@@ -1,8 +1,7 @@
 # Notes
 
 ## Open questions
-- If a record is damaged or deleted while a game is open, should that game put back the bests that it had read? For now it doesn't. The text starts afresh, with just the finishes that hadn't been saved.
-- Should leaving try a failed save once more? For now only finishing a page does.
+- Should `--verse` share anything with the text's usual record? For now it has a bookmark and bests of its own, since page N is usually other words, and rule 9 is about the same page. That goes even for a text whose pages are the same either way, such as the essay.
 
 ## Rules that must always hold
 1. Words count one at a time, in order. I can't skip one, and I never lose one that I've read.
@@ -10,10 +9,11 @@
 3. A speck moves only because my eye moved, by its own drag, and by sinking steadily.
 4. The text never shifts while I read it, in a window of any size.
 5. What I see is what counts: a word is held up just when a speck on the screen hides some of it.
-6. I get every word of my file once, in its order, and I can always finish the page.
+6. With `--verse` or without it, I get every word of my file once, in its order, and I can always finish the page.
 7. My reading speed is the words that I read over the time on the clock.
 8. The total has each page that I've finished in this sitting exactly once, by its latest finished try.
 9. A page's best is the fastest that I've finished that page of that text. Once saved, it's never lost or lowered, however the game ends and however many are running.
+10. With `--verse`, words from two lines of my file never share a line on the page.
 
 ## Other rules
 - A tick is 40 ms. A word needs 3 ticks, and one more for every two columns of its width, rounded up.
@@ -24,7 +24,9 @@
 - The eye pushes a speck only as it moves. There's no spring or wall, so a speck can leave the screen, and later eye movements draw it back.
 - Each speck has its own shape, which decides the words that it holds up.
 - The haze around a speck hides nothing.
-- A page has seven lines of 52 columns in any window. Text is refilled, and a blank line starts a new line.
+- A page has seven lines of 52 columns in any window. Without `--verse`, text is refilled, and a blank line starts a new line.
+- With `--verse`, each line of the file begins a new line, and wraps if it's too long. A line with no words takes no room, and indentation is dropped.
+- A line of the file ends only with LF, CR or both. A form feed or Unicode's line separator is just a gap between words.
 - A word is whatever lies between spaces, control characters or invisible characters, in any script. One that's wider than a line, or longer than 2,048 bytes, is cut into several. It's cut between letters, unless one letter alone is too wide or too long, and then it may lose accents.
 - A sign that has no width isn't shown, such as an accent that stands alone, or the Arabic ۝.
 - Still text matters more than every letter, so each has the columns that Unicode's tables give it. If a terminal draws it narrower, there's a gap after it. If wider, as some East Asian settings do with é, ’ and a speck's ▓, the next letter may wipe it out.
@@ -38,9 +40,12 @@
 - The card before the page that a sitting opened at has the instructions, on every try, even after other pages.
 - The remark on the results goes by that try's speed, and changes at 60, 90, 120 and 150 words a minute.
 - A text's contents are its bytes, so the same words in another encoding have another record.
+- A text has one record for `--verse` and another for when it's refilled. A sitting reads and changes only its own, and neither makes a later sitting use the option.
 - The record is read again for each card, list and finish, and on leaving, so they show what other games have saved. If it can't be read, they go by what was read last.
 - Damage is dealt with when a game takes over the terminal and when a page is finished. The card or the results then say so, until the clock is next started.
+- If a record is damaged or deleted while a game is open, that game doesn't put back the bests that it had read. The text starts afresh, with just the finishes that hadn't been saved.
 - A damaged record that can't be moved stays where it is, and nothing is saved over it.
 - A save waits up to 3 seconds for other games to finish theirs, and then counts as not saved.
+- Only finishing a page tries a failed save again. Leaving doesn't.
 - Finishes that weren't saved are added to the record in the order that they were played. The bookmark that's printed on leaving is the saved one, without them.
 - If the bookmark is past the text's end, as it could be if a later version broke pages elsewhere, the game opens at page 1. Enter does nothing on such a page in the list.
