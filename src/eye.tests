@@ -3,7 +3,7 @@ import ./page { Page }
 // Returns the focus after these moves, on a page whose first word has been read.
 fn gaze_after(moves: [Move]) -> (Int, Int) {
   text = "one two three\n\nseventeen six"
-  var reading = Reading.new(Page.at(text, 0) else panic("there are words"), [])
+  var reading = Reading.new(Page.at(text, 0, :prose) else panic("there are words"), [])
   while reading.words_read == 0 { reading.tick() }
   for move in moves { reading.look_at(target(reading, move)) }
   (reading.gaze.column, reading.gaze.row)

@@ -27,7 +27,7 @@ pub type Game {
   // A page is the same however it was reached.
   claim nth_page(@text.value, @page_number) == @reading.page
   // The next page takes up the text just where this one ends.
-  claim @next_page == Page.at(@text.value, @reading.page.end)
+  claim @next_page == Page.at(@text.value, @reading.page.end, :prose)
   // Page N has N specks, up to six.
   claim @reading.specks.size == min(@page_number, 6)
   claim every method { @text == old @text and @first_page == old @first_page }
@@ -55,7 +55,7 @@ pub fn Game.new(take text: Text, page_number: PageNumber = 1) -> Game {
       and result.latest_tries.is_empty()
   }
 
-  claim if succeeds and page_number == 1 { Page.at(text, 0) == result.reading.page }
+  claim if succeeds and page_number == 1 { Page.at(text, 0, :prose) == result.reading.page }
 
   page = find_page(text, page_number)
   open(Frozen.of(text), page_number, page_number, page, Map())
@@ -63,9 +63,9 @@ pub fn Game.new(take text: Text, page_number: PageNumber = 1) -> Game {
 
 // Each page takes up the text where the one before it ends.
 spec fn nth_page(text: Str, number: Int) -> Page? {
-  if number <= 1 { return Page.at(text, 0) }
+  if number <= 1 { return Page.at(text, 0, :prose) }
   previous = try nth_page(text, number - 1)
-  if text.is_boundary(previous.end) { Page.at(text, previous.end) } else { none }
+  if text.is_boundary(previous.end) { Page.at(text, previous.end, :prose) } else { none }
 }
 
 spec fn are_whole_pages(text: Str, tries: Map<PageNumber, Score>) -> Bool {
@@ -77,11 +77,11 @@ spec fn are_whole_pages(text: Str, tries: Map<PageNumber, Score>) -> Bool {
 fn find_page(text: Str, number: PageNumber) -> Page {
   claim if succeeds { nth_page(text, number) == result }
 
-  var page = Page.at(text, 0) else fail TooShort { pages: 0 }
+  var page = Page.at(text, 0, :prose) else fail TooShort { pages: 0 }
   for pages in 1..number {
     invariant nth_page(text, pages) == page
 
-    page = Page.at(text, page.end) else fail TooShort { pages }
+    page = Page.at(text, page.end, :prose) else fail TooShort { pages }
   }
 
   page
@@ -97,7 +97,7 @@ fn open(
   proved require nth_page(text.value, page_number) == page
   proved require are_whole_pages(text.value, latest_tries)
 
-  next_page = Page.at(text.value, page.end)
+  next_page = Page.at(text.value, page.end, :prose)
   reading = Reading.new(page, Kind.all.first_items(page_number))
   Game { text, first_page, page_number, reading, next_page, latest_tries }
 }
@@ -187,7 +187,7 @@ pub fn Game.count_pages(self) -> PageNumber {
   claim nth_page(@text.value, result) is not none and nth_page(@text.value, result + 1) is none
 
   var count = @page_number, end = @reading.page.end
-  while Page.at(@text.value, end) is some(page) {
+  while Page.at(@text.value, end, :prose) is some(page) {
     invariant nth_page(@text.value, count) is some(counted) and counted.end == end
 
     (count, end) = (count + 1, page.end)

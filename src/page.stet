@@ -39,11 +39,14 @@ spec fn is_before(word: Word, column: Int, row: Int) -> Bool {
   word.row + 1 < row or (word.row == row and word.column + word.width < column)
 }
 
+// Prose is refilled, and verse keeps the lines of its file.
+pub type Layout = prose | verse
+
 // A word that hasn't been placed yet. `size` counts its bytes and those of the gap before it.
-data Token { text: Text, width: Width, size: Size, starts_paragraph: Bool }
+data Token { text: Text, width: Width, size: Size, starts_line: Bool }
 
 // Sets the page that begins at this offset, or returns none if no words are left.
-pub fn Page.at(text: Str, start: Size) -> Page? {
+pub fn Page.at(text: Str, start: Size, layout: Layout) -> Page? {
   require text.is_boundary(start)
 
   // The page has all that can be seen from `start` to its end, once and in order.
@@ -55,7 +58,7 @@ pub fn Page.at(text: Str, start: Size) -> Page? {
   }
 
   var words = List<Word>(), end = start, row = field.first_line_row, used = 0
-  while first_token(text[end..]) is some(token) {
+  while first_token(text[end..], layout) is some(token) {
     // The words so far have all that can be seen of the text so far.
     invariant words.flat_map(word => ink(word.text)) == ink(text[start..end])
     invariant is_tidy(words) and row >= field.first_line_row and used >= 0
@@ -68,7 +71,7 @@ pub fn Page.at(text: Str, start: Size) -> Page? {
 
     proof utf8_chars_cut(text[start..end + token.size], end - start)
 
-    if used > 0 and (token.starts_paragraph or used + token.width > field.text_columns) {
+    if used > 0 and (token.starts_line or used + token.width > field.text_columns) {
       row += field.line_spacing
       used = 0
     }
@@ -94,7 +97,7 @@ spec fn is_ink(code: Int) -> Bool {
 
 // Returns none if nothing that can be seen is left. Unicode joins some characters to the space
 // before them, so the gap is skipped by characters and not by whole letters.
-fn first_token(text: Str) -> Token? {
+fn first_token(text: Str, layout: Layout) -> Token? {
   claim if result is some(token) {
     0 < token.size <= text.size
       and text.is_boundary(token.size)
@@ -109,7 +112,7 @@ fn first_token(text: Str) -> Token? {
   (size, width) = measure_word(text[start..])
   word = text[start..start + size]
   proof utf8_chars_cut(text[..start + size], start)
-  Token { text: word, width, size: start + size, starts_paragraph: has_blank_line(text[..start]) }
+  Token { text: word, width, size: start + size, starts_line: breaks_line(text[..start], layout) }
 }
 
 // Returns how many bytes come before the first character that can be seen.
@@ -167,6 +170,13 @@ fn is_visible(char: Char) -> Bool {
 }
 
 fn is_gap(char: Char) -> Bool { char.is_space() or char.is_unsafe_to_print() }
+
+fn breaks_line(gap: Str, layout: Layout) -> Bool {
+  match layout {
+    :prose => has_blank_line(gap)
+    :verse => gap.has('\n') or gap.has('\r')
+  }
+}
 
 // A line ends with LF, CR or both.
 fn has_blank_line(gap: Str) -> Bool {

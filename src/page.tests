@@ -1,6 +1,6 @@
-fn all_pages(text: Str) -> List<Page> {
+fn all_pages(text: Str, layout: Layout = :prose) -> List<Page> {
   var pages = List<Page>(), start = 0
-  while Page.at(text, start) is some(page) {
+  while Page.at(text, start, layout) is some(page) {
     start = page.end
     pages.push(page)
   }
@@ -8,8 +8,8 @@ fn all_pages(text: Str) -> List<Page> {
   pages
 }
 
-fn all_words(text: Str) -> List<Text> {
-  all_pages(text).flat_map(page => page.words.map(word => word.text))
+fn all_words(text: Str, layout: Layout = :prose) -> List<Text> {
+  all_pages(text, layout).flat_map(page => page.words.map(word => word.text))
 }
 
 fn places(text: Str) -> List<(Int, Int)> {
@@ -41,7 +41,7 @@ test "a page has seven lines" {
 }
 
 test "text with nothing to see has no page" {
-  expect Page.at(each("", " \n\t", "\u{feff}", "\u{200b}\x1b\u{301}"), 0) is none
+  expect Page.at(each("", " \n\t", "\u{feff}", "\u{200b}\x1b\u{301}"), 0, each(Layout.all)) is none
 }
 
 test "a word that's wider than a line is cut between its letters" {
@@ -95,8 +95,10 @@ table Gap   | text: Str {
 
 test "the pages have every word once, in order" (pieces: List<(Sample, Gap)>) {
   text = pieces.map(((sample, gap)) => "{sample.text}{gap.text}").join("").repeat(5)
-  expect all_words(text).map(word => word[..]) == text.words().list()
-  for page in all_pages(text) { expect_tidy(page) }
+  for layout in Layout.all {
+    expect all_words(text, layout).map(word => word[..]) == text.words().list()
+    for page in all_pages(text, layout) { expect_tidy(page) }
+  }
 }
 
 // Whether a character leaves a mark of its own, by Unicode's tables.
@@ -142,8 +144,10 @@ table Scrap | text: Str {
 
 test "no mix of odd characters loses or repeats one" (scraps: List<Scrap>) {
   text = scraps.map(scrap => scrap.text).join("").repeat(9)
-  expect inked(all_words(text).join("")) == inked(text)
-  for page in all_pages(text) { expect_tidy(page) }
+  for layout in Layout.all {
+    expect inked(all_words(text, layout).join("")) == inked(text)
+    for page in all_pages(text, layout) { expect_tidy(page) }
+  }
 }
 
 test "every letter is kept whole, with all of its accents" (pieces: List<(Sample, u8)>) {
@@ -161,6 +165,78 @@ test "plain text has the same words as it has between its spaces" (bytes: List<u
 }
 
 test "any text is set inside the margins, with all that can be seen of it" (text: Text) {
-  expect inked(all_words(text.repeat(9)).join("")) == inked(text.repeat(9))
-  for page in all_pages(text.repeat(9)) { expect_tidy(page) }
+  for layout in Layout.all {
+    expect inked(all_words(text.repeat(9), layout).join("")) == inked(text.repeat(9))
+    for page in all_pages(text.repeat(9), layout) { expect_tidy(page) }
+  }
+}
+
+// Returns each line of the page, from the left edge of the text. A line that's skipped is empty.
+fn lines_of(page: Page) -> List<Text> {
+  var lines = List<Text>()
+  for word in page.words {
+    index = (word.row - 3) / 2
+    lines.grow_to(index + 1, "")
+    edit line = lines[index]
+    line.add(" ".repeat(word.column - 10 - tui.display_width(line)) + word.text)
+  }
+
+  lines
+}
+
+fn verse_pages(text: Str) -> List<List<Text>> { all_pages(text, :verse).map(lines_of) }
+
+const tyger: List<Text> = [
+  "Tyger Tyger, burning bright,",
+  "In the forests of the night;",
+  "What immortal hand or eye,",
+  "Could frame thy fearful symmetry?",
+  "In what distant deeps or skies,",
+  "Burnt the fire of thine eyes?",
+  "On what wings dare he aspire?",
+  "What the hand, dare seize the fire?",
+]
+
+test "verse keeps its lines, however they end, and drops indentation and gaps" {
+  line_end = each("\n", "\r\n", "\r")
+  (indent, space, between_stanzas) = each(("", " ", "\n"), ("\t", "   ", "  \n \n    \n"))
+  lines = tyger.map(line => "{indent}{line.replace(" ", space)}\n")
+  text = "{lines[..4].join("")}{between_stanzas}{lines[4..].join("")}".replace("\n", line_end)
+  expect verse_pages(text) == [copy tyger[..7], copy tyger[7..]]
+}
+
+test "a long line of verse wraps onto the next page, and the line after it begins a new one" {
+  long = List<Text>.filled(7, "abcdefghi")
+  [first, second] = verse_pages("{"a\n".repeat(6)}{long.join(" ")}\nend\n") else panic("two pages")
+  expect first == ["a", "a", "a", "a", "a", "a", long[..5].join(" ")]
+  expect second == ["abcdefghi abcdefghi", "end"]
+}
+
+test "a word of verse that's wider than a line is cut, and one that just fits leaves no gap" {
+  full = "x".repeat(52)
+  expect verse_pages("{full}x y\nz") == [[full, "x y", "z"]]
+  expect verse_pages("{full}\nz") == [[full, "z"]]
+}
+
+test "only LF and CR end a line of verse, and a line with nothing to see takes no room" {
+  expect verse_pages("a{each("\x0b", "\x0c", "\u{85}", "\u{2028}", "\u{2029}")}b") == [["a b"]]
+  expect verse_pages("\u{feff}\n\na\n\u{200b}\u{301}\x1b\n\u{a0}b\n\n") == [["a", "b"]]
+}
+
+// The ticket's rule, the slow way: each line of the file is set by itself, as prose.
+fn expect_set_line_by_line(text: Str) {
+  var lines = List<Text>()
+  for line in text.replace("\r", "\n").split('\n') {
+    lines.append(all_pages(line).flat_map(lines_of))
+  }
+
+  expect verse_pages(text) == lines.chunks(7).map(page => copy page)
+}
+
+test "verse is each line of its file set alone, seven to a page" (pieces: List<(Sample, Gap)>) {
+  expect_set_line_by_line(pieces.map(((sample, gap)) => sample.text + gap.text).join("").repeat(5))
+}
+
+test "no odd character joins two lines of verse" (scraps: List<Scrap>) {
+  expect_set_line_by_line(scraps.map(scrap => scrap.text).join("").repeat(9))
 }

@@ -3,7 +3,7 @@ import ./page { Page }
 import ./speck { Kind }
 
 fn reading_of(text: Str) -> Reading {
-  Reading.new(Page.at(text, 0) else panic("there are words"), Kind.all)
+  Reading.new(Page.at(text, 0, :prose) else panic("there are words"), Kind.all)
 }
 
 fn Reading.play(edit self, move: Move, ticks: Int) {

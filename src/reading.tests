@@ -1,5 +1,5 @@
 fn reading_of(text: Str) -> Reading {
-  Reading.new(Page.at(text, 0) else panic("there are words"), [])
+  Reading.new(Page.at(text, 0, :prose) else panic("there are words"), [])
 }
 
 fn Reading.rest(edit self, ticks: Int) {
@@ -42,7 +42,7 @@ test "looking away starts the word again, even between two ticks" {
 
 // The blot starts above columns 17 to 23, so it sinks onto just the last letter of this word.
 fn under_the_blot() -> Reading {
-  Reading.new(Page.at("floaters", 0) else panic("there are words"), [:blot])
+  Reading.new(Page.at("floaters", 0, :prose) else panic("there are words"), [:blot])
 }
 
 test "one covered letter starts the word again, and it counts once the speck has sunk past" {
@@ -71,7 +71,7 @@ test "one covered letter starts the word again, and it counts once the speck has
 data Look { column: u8, row: u8, ticks: u8 }
 
 test "after any eye movements, patience alone finishes the page" (looks: List<Look>) {
-  page = Page.at("a few words\n\n{"m".repeat(52)}", 0) else panic("there are words")
+  page = Page.at("a few words\n\n{"m".repeat(52)}", 0, :prose) else panic("there are words")
   var reading = Reading.new(page, Kind.all)
   for look in looks {
     reading.look_at(Cell {
