@@ -1,6 +1,6 @@
 // A sitting with one text: which page is open, and how the earlier ones went.
 import ./eye { Move }
-import ./page { Page }
+import ./page { Layout, Page }
 import ./reading { Reading, is_one_look, is_one_tick, is_unread }
 import ./score { Score }
 import ./speck { Kind }
@@ -12,6 +12,7 @@ pub type Phase = ready | playing | paused | scored
 // each page that has one.
 pub type Game {
   text: Frozen<Text>,
+  pub readonly layout: Layout,
   pub readonly first_page: PageNumber,
   pub readonly page_number: PageNumber,
   pub readonly reading: Reading,
@@ -23,14 +24,16 @@ pub type Game {
   claim (@phase == :scored) == @reading.is_finished()
   // A finished try replaces the one before it, and no part of a page ever counts.
   claim if @reading.is_finished() { @latest_tries.get(@page_number) == Score.of(@reading) }
-  claim are_whole_pages(@text.value, @latest_tries)
+  claim are_whole_pages(@text.value, @layout, @latest_tries)
   // A page is the same however it was reached.
-  claim nth_page(@text.value, @page_number) == @reading.page
+  claim nth_page(@text.value, @layout, @page_number) == @reading.page
   // The next page takes up the text just where this one ends.
-  claim @next_page == Page.at(@text.value, @reading.page.end, :prose)
+  claim @next_page == Page.at(@text.value, @reading.page.end, @layout)
   // Page N has N specks, up to six.
   claim @reading.specks.size == min(@page_number, 6)
-  claim every method { @text == old @text and @first_page == old @first_page }
+  claim every method {
+    @text == old @text and @layout == old @layout and @first_page == old @first_page
+  }
   claim every method except [turn_page, open_page] {
     @page_number == old @page_number and @reading.page == old @reading.page
   }
@@ -47,41 +50,42 @@ pub type PageNumber = Int where it >= 1, "must be 1 or more"
 // The text has only this many pages, which is 0 if it has no words.
 pub data TooShort { pages: Size }
 
-pub fn Game.new(take text: Text, page_number: PageNumber = 1) -> Game {
+pub fn Game.new(take text: Text, page_number: PageNumber = 1, layout: Layout = :prose) -> Game {
   claim if succeeds {
     result.text.value == text
+      and result.layout == layout
       and result.page_number == page_number
       and result.is_at_start_of(result.reading.page)
       and result.latest_tries.is_empty()
   }
 
-  claim if succeeds and page_number == 1 { Page.at(text, 0, :prose) == result.reading.page }
+  claim if succeeds and page_number == 1 { Page.at(text, 0, layout) == result.reading.page }
 
-  page = find_page(text, page_number)
-  open(Frozen.of(text), page_number, page_number, page, Map())
+  page = find_page(text, layout, page_number)
+  open(Frozen.of(text), layout, page_number, page_number, page, Map())
 }
 
 // Each page takes up the text where the one before it ends.
-spec fn nth_page(text: Str, number: Int) -> Page? {
-  if number <= 1 { return Page.at(text, 0, :prose) }
-  previous = try nth_page(text, number - 1)
-  if text.is_boundary(previous.end) { Page.at(text, previous.end, :prose) } else { none }
+spec fn nth_page(text: Str, layout: Layout, number: Int) -> Page? {
+  if number <= 1 { return Page.at(text, 0, layout) }
+  previous = try nth_page(text, layout, number - 1)
+  if text.is_boundary(previous.end) { Page.at(text, previous.end, layout) } else { none }
 }
 
-spec fn are_whole_pages(text: Str, tries: Map<PageNumber, Score>) -> Bool {
+spec fn are_whole_pages(text: Str, layout: Layout, tries: Map<PageNumber, Score>) -> Bool {
   every number, score in tries {
-    nth_page(text, number) is some(page) and score.words == page.words.size
+    nth_page(text, layout, number) is some(page) and score.words == page.words.size
   }
 }
 
-fn find_page(text: Str, number: PageNumber) -> Page {
-  claim if succeeds { nth_page(text, number) == result }
+fn find_page(text: Str, layout: Layout, number: PageNumber) -> Page {
+  claim if succeeds { nth_page(text, layout, number) == result }
 
-  var page = Page.at(text, 0, :prose) else fail TooShort { pages: 0 }
+  var page = Page.at(text, 0, layout) else fail TooShort { pages: 0 }
   for pages in 1..number {
-    invariant nth_page(text, pages) == page
+    invariant nth_page(text, layout, pages) == page
 
-    page = Page.at(text, page.end, :prose) else fail TooShort { pages }
+    page = Page.at(text, page.end, layout) else fail TooShort { pages }
   }
 
   page
@@ -89,17 +93,18 @@ fn find_page(text: Str, number: PageNumber) -> Page {
 
 fn open(
   take text: Frozen<Text>,
+  layout: Layout,
   first_page: PageNumber,
   page_number: PageNumber,
   take page: Page,
   take latest_tries: Map<PageNumber, Score>,
 ) -> Game {
-  proved require nth_page(text.value, page_number) == page
-  proved require are_whole_pages(text.value, latest_tries)
+  proved require nth_page(text.value, layout, page_number) == page
+  proved require are_whole_pages(text.value, layout, latest_tries)
 
-  next_page = Page.at(text.value, page.end, :prose)
+  next_page = Page.at(text.value, page.end, layout)
   reading = Reading.new(page, Kind.all.first_items(page_number))
-  Game { text, first_page, page_number, reading, next_page, latest_tries }
+  Game { text, layout, first_page, page_number, reading, next_page, latest_tries }
 }
 
 spec fn Game.is_at_start_of(self, page: Page) -> Bool {
@@ -160,7 +165,7 @@ pub fn Game.turn_page(edit self) {
   }
 
   if @phase == :scored and @next_page is some(page) {
-    self = open(@text, @first_page, @page_number + 1, page, @latest_tries)
+    self = open(@text, @layout, @first_page, @page_number + 1, page, @latest_tries)
   }
 }
 
@@ -168,7 +173,7 @@ pub fn Game.turn_page(edit self) {
 pub fn Game.restart_page(edit self) {
   claim @is_at_start_of(old @reading.page)
 
-  self = open(@text, @first_page, @page_number, @reading.page, @latest_tries)
+  self = open(@text, @layout, @first_page, @page_number, @reading.page, @latest_tries)
 }
 
 // Begins a new try at any page of the text.
@@ -179,16 +184,18 @@ pub fn Game.open_page(edit self, number: PageNumber) {
     self == old self
   }
 
-  self = open(@text, @first_page, number, find_page(@text.value, number), @latest_tries)
+  page = find_page(@text.value, @layout, number)
+  self = open(@text, @layout, @first_page, number, page, @latest_tries)
 }
 
 // This sets the rest of the text, so it isn't for every frame.
 pub fn Game.count_pages(self) -> PageNumber {
-  claim nth_page(@text.value, result) is not none and nth_page(@text.value, result + 1) is none
+  claim nth_page(@text.value, @layout, result) is not none
+    and nth_page(@text.value, @layout, result + 1) is none
 
   var count = @page_number, end = @reading.page.end
-  while Page.at(@text.value, end, :prose) is some(page) {
-    invariant nth_page(@text.value, count) is some(counted) and counted.end == end
+  while Page.at(@text.value, end, @layout) is some(page) {
+    invariant nth_page(@text.value, @layout, count) is some(counted) and counted.end == end
 
     (count, end) = (count + 1, page.end)
   }

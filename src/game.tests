@@ -64,6 +64,24 @@ test "the pages are counted the same from any of them" {
   expect Game.new("word\n\n".repeat(15), each(1..=3)).count_pages() == 3
 }
 
+test "verse has the same pages however they're reached, with the specks that they always have" {
+  text = "word\n".repeat(15)
+  var game = Game.new(text, 1, :verse)
+  for (number, words) in [(1, 7), (2, 7), (3, 1)] {
+    reading = Game.new(text, number, :verse).reading
+    expect game.reading == reading and reading.page.words.size == words
+    expect reading.specks == Game.new("word\n\n".repeat(15), number).reading.specks
+    expect game.count_pages() == 3
+    game.restart_page()
+    game.read_page()
+    game.turn_page()
+  }
+
+  game.open_page(2)
+  expect game.reading == Game.new(text, 2, :verse).reading and game.total().words == 15
+  expect Game.new(text, 4, :verse) fails TooShort { pages: 3 }
+}
+
 test "the total has each finished page once, with its last try" {
   var game = game_of(2)
   game.read_page()
