@@ -4,13 +4,19 @@ import codec
 import io
 import settings
 import sha256
+import ./page { Layout }
 import ./record { Record }
 
 // The file is named by a hash of the text. It holds the record, and then a checksum.
 pub type RecordFile { name: Text }
 
-pub fn RecordFile.of(contents: [u8]) -> RecordFile {
-  RecordFile { name: codec.hex(sha256.sha256(contents)) }
+// Each layout has its own record, since a page's number means other words in the other one.
+pub fn RecordFile.of(contents: [u8], layout: Layout = :prose) -> RecordFile {
+  hash = codec.hex(sha256.sha256(contents))
+  match layout {
+    :prose => RecordFile { name: hash }
+    :verse => RecordFile { name: "{hash}.verse" }
+  }
 }
 
 fn folder() -> Path {

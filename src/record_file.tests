@@ -34,6 +34,18 @@ test "each text has its own record, and reading one that's missing makes nothing
   expect RecordFile.of("abc ").read() == Record.new()
 }
 
+test "verse has a record of its own, beside the text's other one" {
+  (prose, verse) = (RecordFile.of("abc", :prose), RecordFile.of("abc", :verse))
+  save(prose, sample())
+  expect verse.read() == Record.new()
+  save(verse, Record.new())
+  expect prose.read() == sample() and verse.decode(prose.encode(sample())) is none
+
+  verse.set_aside()
+  expect Fs.files.keys().sorted()
+    == ["/home/me/.local/state/speck/{name}", "/home/me/.local/state/speck/{name}.verse.damaged-1"]
+}
+
 test "any record reads back" (record: Record) {
   file = RecordFile.of("abc")
   expect file.decode(file.encode(record)) == record
