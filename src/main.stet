@@ -1,4 +1,4 @@
-// speck [FILE] [--page N]
+// speck [FILE] [--page N] [--verse]
 //
 // A reading game for the terminal, played against a floater in your eye.
 import cli
@@ -8,6 +8,7 @@ import screen_io { ScreenIo }
 import terminal
 import extra/term_ui as ui
 import ./game { Game, PageNumber }
+import ./page { Layout }
 import ./progress { Progress }
 import ./record_file { RecordFile }
 import ./stage
@@ -18,6 +19,7 @@ import ./view { App }
 data Options {
   file: cli.File?,    // any text file, in place of the essay that's built in
   page: PageNumber?,  // the page to begin at, in place of the bookmark's
+  verse: Bool,        // keep the file's lines, as for a poem, with a separate bookmark and bests
 }
 
 Options is cli.Cli { file as "FILE", page as "-p --page N" }
@@ -60,9 +62,9 @@ fn run_on_screen(edit app: App) -> ui.Ending {
   ending
 }
 
-fn open_game(bytes: [u8], page: PageNumber) -> Game {
+fn open_game(bytes: [u8], page: PageNumber, layout: Layout) -> Game {
   text = text_file.decode(bytes) else fail error.other("that isn't a text file")
-  Game.new(text, page) catch short {
+  Game.new(text, page, layout) catch short {
     if short.pages == 0 { fail error.other("there are no words to read") }
     fail error.other("the text ends on page {short.pages}")
   }
@@ -70,12 +72,14 @@ fn open_game(bytes: [u8], page: PageNumber) -> Game {
 
 fn open(options: Options) -> App {
   bytes = if options.file is some(file) { io.read(file.path()) } else { copy sample }
-  var progress = Progress.new(RecordFile.of(bytes))
+  layout: Layout = if options.verse { :verse } else { :prose }
+  var progress = Progress.new(RecordFile.of(bytes, layout))
   progress.refresh()
-  if options.page is some(page) { return App.new(open_game(bytes, page), progress) }
+  if options.page is some(page) { return App.new(open_game(bytes, page, layout), progress) }
 
   // The bookmark may be past the end, if another version of the game set the text in more pages.
-  App.new(open_game(bytes, progress.saved.bookmark) catch _ { open_game(bytes, 1) }, progress)
+  game = open_game(bytes, progress.saved.bookmark, layout) catch _ { open_game(bytes, 1, layout) }
+  App.new(game, progress)
 }
 
 fn say_goodbye(game: Game, take progress: Progress) {
