@@ -71,6 +71,10 @@ fn open_game(bytes: [u8], page: PageNumber, layout: Layout) -> Game {
 }
 
 fn open(options: Options) -> App {
+  // The option alone chooses the layout, for both the game and its record.
+  claim if succeeds { (result.game.layout == :verse) == options.verse }
+  claim before RecordFile.of(_, chosen) { (chosen == :verse) == options.verse }
+
   bytes = if options.file is some(file) { io.read(file.path()) } else { copy sample }
   layout: Layout = if options.verse { :verse } else { :prose }
   var progress = Progress.new(RecordFile.of(bytes, layout))

@@ -3,8 +3,8 @@ import unicode
 import extra/tui
 import ./field { Cell }
 
-// A word takes `width` cells of its row, starting at `column`.
-pub data Word { text: Text, column: Int, row: Int, width: Width }
+// A word takes `width` cells of its row, starting at `column`. `offset` is where it is in the text.
+pub data Word { text: Text, offset: Size, column: Int, row: Int, width: Width }
 
 pub type Width = Int where 1 <= it <= field.text_columns
 
@@ -57,6 +57,12 @@ pub fn Page.at(text: Str, start: Size, layout: Layout) -> Page? {
     ink(text[start..]).is_empty()
   }
 
+  // Words from two lines of verse never share a line on the page.
+  claim if result is some(page) {
+    are_found_in(text, page.words, start, page.end)
+      and if layout == :verse { keeps_lines_apart(text, page.words) }
+  }
+
   var words = List<Word>(), end = start, row = field.first_line_row, used = 0
   while first_token(text[end..], layout) is some(token) {
     // The words so far have all that can be seen of the text so far.
@@ -69,6 +75,10 @@ pub fn Page.at(text: Str, start: Size, layout: Layout) -> Page? {
       start < end
     }
 
+    invariant are_found_in(text, words, start, end)
+    invariant if words.last() is some(word) { end_of(word) == end and word.row == row and used > 0 }
+    invariant if layout == :verse { keeps_lines_apart(text, words) }
+
     proof utf8_chars_cut(text[start..end + token.size], end - start)
 
     if used > 0 and (token.starts_line or used + token.width > field.text_columns) {
@@ -77,7 +87,8 @@ pub fn Page.at(text: Str, start: Size, layout: Layout) -> Page? {
     }
 
     if row > field.last_line_row { break }
-    words.push(Word { text: token.text, column: field.text_left + used, row, width: token.width })
+    (offset, column) = (end + token.size - token.text.size, field.text_left + used)
+    words.push(Word { text: token.text, offset, column, row, width: token.width })
     used += token.width + 1
     end += token.size
   }
@@ -85,8 +96,38 @@ pub fn Page.at(text: Str, start: Size, layout: Layout) -> Page? {
   if words.is_empty() { none } else { Page { words, end } }
 }
 
+// Each word is the text at its offset, and they come one after another between `start` and `end`.
+spec fn are_found_in(text: [u8], words: [Word], start: Int, end: Int) -> Bool {
+  (every word in words {
+    start <= word.offset
+      and end_of(word) <= min(end, text.size)
+      and word.text.bytes == text[word.offset..end_of(word)]
+  }) and every i in 1..words.size { end_of(words[i - 1]) <= words[i].offset }
+}
+
+spec fn end_of(word: Word) -> Int { word.offset + word.text.size }
+
+// No line of the text ends inside a word, or between two words that share a row.
+spec fn keeps_lines_apart(text: [u8], words: [Word]) -> Bool {
+  every i in 0..words.size {
+    every j in i..words.size {
+      if words[i].row == words[j].row { is_one_line(text, words[i].offset, end_of(words[j])) }
+    }
+  }
+}
+
+spec fn is_one_line(text: [u8], from: Int, to: Int) -> Bool {
+  every at in 0..text.size {
+    if from <= at < to { text[at] != '\n' and text[at] != '\r' }
+  }
+}
+
 // The code points of the characters that leave a mark on the screen.
 spec fn ink(text: [u8]) -> [Int] { utf8_chars(text).filter(code => is_ink(code)) }
+
+spec fn starts_with_ink(text: [u8]) -> Bool {
+  utf8_chars(text).first() is some(code) and is_ink(code)
+}
 
 spec fn is_ink(code: Int) -> Bool {
   Char.of(code) is some(char)
@@ -106,6 +147,14 @@ fn first_token(text: Str, layout: Layout) -> Token? {
     ink(text).is_empty()
   }
 
+  // The word is the end of the token, and in verse it starts a line just if one ended before it.
+  claim if result is some(token) {
+    token.text.size <= token.size
+      and token.text.bytes == text.bytes[token.size - token.text.size..token.size]
+      and is_one_line(text, token.size - token.text.size, token.size)
+      and if layout == :verse { token.starts_line == not is_one_line(text, 0, token.size) }
+  }
+
   start = gap_size(text)
   if start == text.size { return none }
 
@@ -118,6 +167,7 @@ fn first_token(text: Str, layout: Layout) -> Token? {
 // Returns how many bytes come before the first character that can be seen.
 fn gap_size(text: Str) -> Size {
   claim text.is_boundary(result) and ink(text[..result]).is_empty()
+  claim result == text.size or starts_with_ink(text[result..])
 
   var size = 0
   for char in text.chars {
@@ -138,11 +188,17 @@ const max_word_bytes = 2048
 // Returns the bytes and the columns of the word that the text begins with. A word that's wider
 // than a line, or has too many bytes, is cut, and the rest of it is the next word.
 fn measure_word(text: Str) -> (Size, Width) {
-  claim if not text.is_empty() { result.0 > 0 }
+  claim if starts_with_ink(text) { result.0 > 0 }
+  claim is_one_line(text, 0, result.0)
 
   // One more character, of up to four bytes, shows whether a letter goes on past the limit.
   var size = 0, width = 0
   for grapheme in unicode.graphemes(text.first_bytes(max_word_bytes + 4)) {
+    // The letters so far are the start of the text, and the rest follow them.
+    invariant is_one_line(text, 0, size)
+    invariant size + _rest.rest.size <= text.size
+      and _rest.rest.bytes == text.bytes[size..size + _rest.rest.size]
+
     // A few characters are joined to the space after them.
     letter = before_gap(grapheme).first_bytes(max_word_bytes)
     if size + letter.size > max_word_bytes { break }
@@ -157,11 +213,16 @@ fn measure_word(text: Str) -> (Size, Width) {
   if size > 0 { return (size, width) }
 
   // Its first letter alone is too wide. No character has more columns than bytes, so this fits.
-  piece = text.first_bytes(field.text_columns)
+  piece = before_gap(text.first_bytes(field.text_columns))
   (piece.size, tui.display_width(piece))
 }
 
-fn before_gap(text: Str) -> Str { unicode.split_prefix_where(text, char => not is_gap(char)).0 }
+fn before_gap(text: Str) -> Str {
+  claim result.size <= text.size and result == text[..result.size]
+  claim is_one_line(text, 0, result.size)
+
+  unicode.split_prefix_where(text, char => not is_gap(char)).0
+}
 
 fn is_visible(char: Char) -> Bool {
   claim result == is_ink(Int(char))
