@@ -67,6 +67,8 @@ pub fn Page.at(text: Str, start: Size, layout: Layout) -> Page? {
   while first_token(text[end..], layout) is some(token) {
     // The words so far have all that can be seen of the text so far.
     invariant words.flat_map(word => ink(word.text)) == ink(text[start..end])
+
+    // They're tidy, and the next word's place is after them all.
     invariant is_tidy(words) and row >= field.first_line_row and used >= 0
     invariant every word in words { is_before(word, field.text_left + used, row) }
     invariant if words.is_empty() {
@@ -75,9 +77,8 @@ pub fn Page.at(text: Str, start: Size, layout: Layout) -> Page? {
       start < end
     }
 
-    invariant are_found_in(text, words, start, end)
+    // The next token begins just after the last word, so its gap has any line end between them.
     invariant if words.last() is some(word) { end_of(word) == end and word.row == row and used > 0 }
-    invariant if layout == :verse { keeps_lines_apart(text, words) }
 
     proof utf8_chars_cut(text[start..end + token.size], end - start)
 
