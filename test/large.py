@@ -49,3 +49,6 @@ play("one endless word", b"m" * (64 * MEGABYTE))
 play("two words far apart", b"near" + b" " * (8 * MEGABYTE) + b"far")
 play("far into an endlessly wide letter", "\u1100".encode() * MEGABYTE, "--page", "8000")
 play("a letter with endless accents", ("e" + "\u0301" * MEGABYTE + " next").encode())
+play("far into a long poem", prose * (64 * MEGABYTE // len(prose)), "--verse", "--page", "300000")
+play("verse with no line end", b"word " * (64 * MEGABYTE // 5), "--verse", "--page", "10000")
+play("two lines of verse far apart", b"near" + b"\r\n" * (32 * MEGABYTE) + b"far", "--verse")

@@ -1,6 +1,7 @@
 #!/usr/bin/env python3
 """Checks the records of the built program, $PROGRAM, with real folders, locks and signals."""
 import fcntl
+import hashlib
 import os
 import pty
 import select
@@ -88,6 +89,13 @@ for folder, variables in [
     assert game.quit("Your bookmark is at page 1 of 1.") == ""
     assert len(os.listdir(f"{folder}/speck")) == 1
 assert not os.path.exists("unused")
+
+# Verse has a record of its own beside that one, named as README.md says.
+game = Game("one.txt", "--verse", XDG_STATE_HOME=here("link"))
+assert "best" not in game.finish()
+assert game.quit("Your bookmark is at page 1 of 1.") == ""
+name = hashlib.sha256(b"a").hexdigest()
+assert sorted(os.listdir("elsewhere/speck")) == [name, f"{name}.verse"]
 
 # With no folder to save in, it plays on, and saves once there is one.
 write("blocked", "an ordinary file")
