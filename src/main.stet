@@ -19,7 +19,7 @@ import ./view { App }
 data Options {
   file: cli.File?,    // any text file, in place of the essay that's built in
   page: PageNumber?,  // the page to begin at, in place of the bookmark's
-  verse: Bool,        // keep the file's lines, as for a poem, with a separate bookmark and bests
+  verse: Bool,        // keep a poem's lines, with a separate bookmark and bests
 }
 
 Options is cli.Cli { file as "FILE", page as "-p --page N" }
