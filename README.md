@@ -57,36 +57,36 @@ They're in the folder `speck` under `$XDG_STATE_HOME`, or under `~/.local/state`
 - A damaged record is renamed to end in `.damaged-1`, or the next number that's free, and is never erased. The text starts afresh, and the next card says so. A record that can't be opened is left alone.
 
 ## What's proved
-The first ten numbers are those of the rules in NOTES.md. The proofs hold for every state of the game, however late in a page, but only for calls that return: they don't rule out a panic.
+These are proved for any text and any way of playing, within the limits that follow the list. The first ten have the numbers of their rules in NOTES.md.
 
-1. **Order.** Words count one at a time and in order. None is lost unless you restart the page, and a page can't be turned until all of it has been read. The list is never open during play or a pause.
-2. **Time.** A word counts exactly when it has had all of its ticks in a row, in focus and with no letter covered. That's 3 ticks, and one more for every two columns. No way of playing gets the words for less than their full time on the clock.
-3. **Specks.** On each tick, a speck moves by just its velocity and its steady sinking, and its own drag takes the same share of its speed across and down. Moving the eye changes only its velocity: along the way that the eye mostly went, it's pushed after the eye, and no push is out of proportion to the movement. An eye that stays still pushes nothing. During play the eye moves only for a key, and the clock only for its 40 ms timer. In a pause, the clock, the eye and the specks stand still.
-4. **Still text.** No tick, eye movement or pause changes where a word is on the page, and a word's letters are drawn side by side from its own place. While a page is being read, the game asks term_ui for the same room above it and to its left, in a window of any size and whatever is showing. It hands over each line that it drew, in order and one row high, and nothing else that could push them aside. If the window cuts the game off, drawing it pauses the clock.
-5. **What you see.** The specks are drawn after all of the words, on just the cells that they cover, by the same test that holds a word up. A word is drawn underlined just if it's due, and a bar is drawn with `~` just if its word is due and hidden. The page is drawn just while the clock runs.
-6. **The whole file.** With `--verse` or without it, a page has every character that can be seen from where it starts to where it ends, once and in order. The first page starts at the top of the text, the next where that one ends, and there's no next only if nothing that can be seen is left. A page with a given number is the same however it's reached, and the pages are counted rightly. A UTF-8 file is decoded unchanged. Words never overlap or reach into a margin. From any state, a glance, a step and a long enough wait read the word that's due, so a page can always be finished.
-7. **Speed.** A speed is words over time, rounded down. The status line works out a speed or a time only from this page's words and ticks. The time behind a speck counts just the ticks spent on the word that's due while it was hidden.
-8. **The total.** It's the sum of one score for each page that's been finished in this sitting. Finishing a try makes that try its page's score, and leaves the others alone. Nothing else changes it: not a restart, an unfinished try, turning the page or opening one from the list. It never loses a word, or has part of a page.
-9. **Bests.** The tick that finishes a page, and nothing else, hands that page and its speed over to be saved. A save takes the lock and then reads the record. In what it writes, each page's best is the fastest of the one that it read and this sitting's unsaved finishes, so none is lost, lowered or made up. If it read a damaged record, it writes only once that's been moved aside. A finish is kept waiting until a write has worked.
-10. **Verse.** With `--verse`, no LF or CR of the text lies inside a word, or between two words that share a line on the page. A game is in verse just if the option was given, and stays so for all of its pages.
-11. **The bookmark.** Adding a finish to a record moves its bookmark as described above.
-12. **The list.** A list has just the finished pages and the bookmark's of the record that it's given, in order. Its selection starts on the open page or else the bookmark, stops at the ends and is always among the rows in view.
+1. **Order.** Words count one at a time and in order. You lose none unless you restart the page, and you can't turn a page until you've read all of it. The list is never open during play or a pause.
+2. **Time.** A word counts exactly when you've rested on it long enough, without a break and with no letter covered. That's 3 ticks of 40 ms, and one more for every two columns. No way of playing gets a word for less.
+3. **Specks.** A speck only coasts, slows by its own drag and sinks steadily, until your eye moves. Then it's pushed the way that your eye mostly went, never out of proportion to the movement, and it never jumps. During play, your eye moves only for a key, and the clock only for its timer. In a pause, everything stands still.
+4. **Still text.** No tick, eye movement or pause moves a word on the page. While you read, the game asks for the page to be drawn in the same place, however the window changes, and pauses if it no longer fits. That the text then stays still on the screen is only tested.
+5. **What you see.** Specks are drawn over the words, on just the cells where they would hold a word up. Only the word that's due is underlined, and its bar shows `~` only when it's covered. The page is drawn when the clock is running, and at no other time.
+6. **The whole file.** With `--verse` or without it, the pages have every visible character of the text, once and in order. Decoding changes nothing in a UTF-8 text. Words never overlap or reach into a margin. A page is the same however you reach it, and can always be finished. How the characters are split into words is only tested.
+7. **Speed.** A speed is words over the time on the clock, rounded down. The status line uses only this page's words and time. The time behind a speck counts just the ticks that you spent on the word that's due while it was covered. That the clock keeps up with its timer is only tested.
+8. **The total.** It has each page that you've finished in this sitting once, by its latest finished try. Nothing else changes it: not a restart, an unfinished try, turning the page or opening one from the list.
+9. **Bests.** Only a finished try can set a best. A save locks the record, reads it, and gives each page the fastest of its best there and your new finishes, so it loses, lowers and makes up none. A record that's found damaged is moved aside before anything is written. A finish that isn't saved waits for the next save, but only until you leave. That a finish does get saved, and then outlasts other games, a kill or a power cut, is only tested.
+10. **Verse.** With `--verse`, words from two lines of your file never share a line on the page. The option alone turns verse on, and it lasts for the whole sitting.
+11. **The bookmark.** Adding a finish to a record moves its bookmark as described above. Which bookmark is then saved and printed is only tested.
+12. **The list.** A list made from a record has just its finished pages and its bookmark's page, in order. The selection starts on the open page, or else on the bookmark's. It stops at the ends and stays in view.
 
 ### Where the proofs stop
-- "Covered" means what `Speck.covers` says, and a character "can be seen" if Unicode's tables give it a width and it isn't a space or a control character. That leaves out accents and vowel marks that sit on another letter.
-- The claims on drawing are about the calls that put text in a frame. They don't say that nothing moves it or is drawn over it later in that frame, or what a terminal shows.
-- The claims on the text's place end at the calls to term_ui. They don't cover how it lays those out, or how a line is cut into pieces for it. So that the text stays still in the window itself is tested, and not proved.
-- The claims on keys and the timer trust extra/term_ui to deliver them. Those on a key take the table of keys as it is.
-- The claims on saving are about one game, and end at its calls to lock, read, write and move the record. So that a saved best outlasts other games, a kill or a power cut is tested, and not proved.
+- They don't rule out a crash, or the game refusing a file or a page that it should open.
+- They end where the game asks for something to be drawn, read or written. They trust the terminal library, extra/term_ui, to deliver keys and ticks. They don't say what finally shows on the screen or is on the disk.
+- "Covered" goes by the specks' shapes as the code has them, in `Speck.covers`.
+- A character is "visible" if Unicode's tables give it a width, and it isn't a space or a control character. That leaves out accents and vowel marks that sit on another letter.
 
 ## What's only tested
 - Where one word ends and the next begins, how wide it is, and where lines and pages break, apart from the rule on verse above. That includes a line of verse starting at the left edge, and a blank one taking no room.
 - That each letter keeps its accents and vowel marks.
-- That the game opens at `--page N` or the bookmark, and how UTF-16 and damaged text files are decoded.
+- That the game opens the file that you name, at `--page N` or the bookmark, and how UTF-16 and damaged text files are decoded.
+- Which files and pages are refused, and the number in "the text ends on page N".
 - Where a record is kept, that `--verse` has its own, that a record reads back, that damage is noticed and its bytes are kept, and that the lock is held to the end of a save.
-- Which bookmark is saved and printed, what the cards and the results say of bests and failures, and how the list is filled, drawn and scrolled.
+- What the cards and the results say of bests and failures, and how the list is filled, drawn and scrolled.
 - The exact strength of a push, the shape of each speck, and which specks a page has.
-- Which key makes which move, and where Up and Down land.
+- What each key does, and where Up and Down land.
 - That the page is centered, which keys work in a window that's too small, and what size the game then asks for.
 - The finished screen: each word's letters, colors and bar against the rules, and the numbers on the status line, the results card and the lines that are printed on leaving.
 - That the remark on the results fits that try's speed.
