@@ -203,3 +203,17 @@ test "a bookmark that's past the end opens page 1, and its row in the list opens
   expect shown[0].contains("Page 1") and shown.any(screen => screen.contains("> Page 3"))
   expect not shown.any(screen => screen.contains("A comma"))
 }
+
+test "the first card reports damage even if the folder stays locked, and the record is left alone" {
+  run_as_written()
+  var progress = Progress.new(RecordFile.of("Ishmael"))
+  progress.add(Finish { page: 1, speed: 100, is_last_page: true })
+  path = Fs.files.keys().first_where(name => name != "book.txt") else panic("it was saved")
+  _ = Fs.files[path].pop()
+  before = copy Fs.files
+
+  _lock = record_file.lock()
+  Stdin.after(10s, "q")
+  expect main() == 0 and Fs.files == before
+  expect screens()[0].contains("The record was damaged, so this text starts afresh.")
+}

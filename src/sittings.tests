@@ -221,6 +221,42 @@ test "damage that a finish finds is reported until the clock is next started" wi
   })
 }
 
+const damage_warning = "The record was damaged, so this text starts afresh."
+
+// Finishes the first page and quits. Returns the record's path and its bytes.
+fn play_first_page() -> (Text, List<u8>) {
+  var sitting = Sitting("eight.txt")
+  _ = sitting.finish()
+  _ = sitting.quit()
+  [file] = records().entry_list() else panic("there's one record")
+  (file.key, file.value)
+}
+
+test "damage that's found in a window too small for a card is reported by the next game"
+    with scenarios {
+  is_killed = each(false, true)
+  with_eight(() => {
+    (path, whole) = play_first_page()
+    cut = whole[..whole.size - 1]
+    write_file(path, cut)
+
+    process = start_command("eight.txt", has_terminal: true)
+    process.resize(80, 20)
+    wait(1s)
+    var small = Sitting { process, terminal: tui.Pane.new(80, 20, 0) }
+    expect small.shows("Enlarge the window") and not process.terminal_output().contains("damaged")
+    if is_killed { process.signal(:kill) } else { _ = small.quit() }
+
+    var next = Sitting("eight.txt")
+    expect next.shows("Page 1") and next.has_line(damage_warning) and not next.shows("best")
+    _ = next.quit()
+
+    var last = Sitting("eight.txt")
+    expect last.shows("Press Space") and not last.shows("The record")
+    expect records() == Map.of_pairs([("{path}.damaged-1", copy cut)])
+  })
+}
+
 // Opens the list, and returns its heading and rows with one space between words.
 fn Sitting.list(edit self) -> List<Text> {
   @press("l")
