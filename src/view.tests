@@ -1,4 +1,5 @@
 // A Session runs the view with no terminal.
+import io
 import system { FakeDisk, FakeEnv, FakeLog }
 import ./record_file { RecordFile }
 
@@ -534,5 +535,82 @@ test "a long list scrolls in the smallest window, and shows none of the text" {
     if first < 1025 { meant.push("More below") }
     meant.push("Up/Down move Page Up/Down jump Enter open Esc or L back Q quit")
     expect player.lines() == meant
+  }
+}
+
+// What may happen between a record being damaged and the player seeing a card. A sitting that's
+// replaced ends as a killed one does, with no chance to tidy up.
+type Happening =
+  | new_sitting
+  | resize
+  | lock_or_unlock
+  | damage_between_sittings
+  | damage_during_play
+  | damage_and_kill_before_results
+  | damage_at_results
+
+fn Player.is_at_card(edit self) -> Bool { @screen().contains("L list") }
+
+// Starts a sitting on a text of one short word, as main does.
+fn Player.sit_down(rows: Int) -> Player {
+  var player = Player { app: app_of("a"), session: ui.Session.new((stage.columns, rows)) }
+  player.app.progress.refresh()
+  player.app.check_for_damage()
+  player
+}
+
+const damage_warning = "The record was damaged, so this text starts afresh."
+
+test "the first card after any damage says so, and a later sitting doesn't" (
+  happenings: List<Happening>,
+) {
+  var rows = stage.rows, player = Player.sit_down(rows), lock: io.Lock? = none
+  player.app.progress.add(Finish { page: 1, speed: 1, is_last_page: true })
+  path = Fs.files.keys()[0]
+  var is_untold = false, damaged = Set<List<u8>>()
+  for index, happening in happenings.first_items(12) {
+    junk = copy "damage {index}".bytes
+    match happening {
+      :resize => {
+        rows = if rows == stage.rows { stage.rows - 1 } else { stage.rows }
+        player.resize(stage.columns, rows)
+      }
+      :lock_or_unlock => if lock is none { lock = record_file.lock() } else { lock = none }
+      :new_sitting => {
+        is_sound = not is_untold and not damaged.has(Fs.files.get(path) else [])
+        player = Player.sit_down(rows)
+        if is_sound { expect not player.screen().contains("damaged") }
+      }
+      else => {
+        // Nothing here overwrites damaged bytes, so the game has to keep them all.
+        if damaged.has(Fs.files.get(path) else []) { continue }
+        if happening != :damage_between_sittings {
+          if not player.is_at_card() { continue }
+          player.press("r ")
+          player.wait(if happening == :damage_at_results { 4 } else { 3 })
+        }
+
+        Fs.files[path] = junk
+        damaged.add(junk)
+        is_untold = true
+        match happening {
+          :damage_during_play => player.wait(1)
+          :damage_at_results => player.press("r")
+          :damage_and_kill_before_results => {
+            player.wait(1)
+            player = Player.sit_down(rows)
+          }
+          else => player = Player.sit_down(rows)
+        }
+      }
+    }
+
+    if is_untold and player.is_at_card() {
+      expect player.screen().contains(damage_warning)
+      is_untold = false
+    }
+
+    player.wait(1)
+    expect damaged.keys().all(kept => Fs.files.values().count(file => file == kept) == 1)
   }
 }
