@@ -14,6 +14,7 @@
 8. The total has each page that I've finished in this sitting exactly once, by its latest finished try.
 9. A page's best is the fastest that I've finished that page of that text. Once saved, it's never lost or lowered, however the game ends and however many are running.
 10. With `--verse`, words from two lines of my file never share a line on the page.
+11. The first card that I see tells me if my record was found damaged.
 
 ## Other rules
 - A tick is 40 ms. A word needs 3 ticks, and one more for every two columns of its width, rounded up.
@@ -42,9 +43,10 @@
 - A text's contents are its bytes, so the same words in another encoding have another record.
 - A text has one record for `--verse` and another for when it's refilled. A sitting reads and changes only its own, and neither makes a later sitting use the option.
 - The record is read again for each card, list and finish, and on leaving, so they show what other games have saved. If it can't be read, they go by what was read last.
-- Damage is dealt with when a game takes over the terminal and when a page is finished. The card or the results then say so, until the clock is next started.
+- A damaged record counts as a new one whenever it's read, and the card or the results then say so, until the clock is next started. It's moved aside when a game takes over the terminal and when a page is finished.
+- A warning has been seen once the terminal has taken its card, however briefly that stays. Until then, every game of that text gives it.
 - If a record is damaged or deleted while a game is open, that game doesn't put back the bests that it had read. The text starts afresh, with just the finishes that hadn't been saved.
-- A damaged record that can't be moved stays where it is, and nothing is saved over it.
+- A damaged record that can't be moved stays where it is, nothing is saved over it, and each card says that it was damaged.
 - A save waits up to 3 seconds for other games to finish theirs, and then counts as not saved.
 - Only finishing a page tries a failed save again. Leaving doesn't.
 - Finishes that weren't saved are added to the record in the order that they were played. The bookmark that's printed on leaving is the saved one, without them.

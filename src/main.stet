@@ -29,10 +29,21 @@ claim never uses Game.tick except [view.show]
 claim never uses Game.move_eye except [view.show]
 
 // Only a save writes a record, and only one that's damaged is moved. No file is ever removed.
-claim never uses files except [files.read, RecordFile.write, RecordFile.set_aside, record_file.lock]
+claim never uses files except [
+  files.read,
+  RecordFile.write,
+  RecordFile.set_aside,
+  RecordFile.mark_reported,
+  record_file.lock,
+]
+
 claim never uses RecordFile.write except [Progress.save]
 claim never uses RecordFile.set_aside except [Progress.load]
 claim never uses Progress.add except [view.show]
+
+// Damage counts as reported only once the view has shown it, or newer damage stands for it.
+claim never uses RecordFile.mark_reported except [Progress.note_damage_seen, RecordFile.set_aside]
+claim never uses Progress.note_damage_seen except [view.show]
 
 // Nothing but the view puts anything in the window.
 claim never uses ui.View except [view.show, ui.run]
@@ -50,7 +61,7 @@ const time_to_stop = 5s
 fn run_on_screen(edit app: App) -> ui.Ending {
   options = ui.Options { uses_mouse: false, uses_alt: false }
   (ending, received) = terminal.full_screen(time_to_stop, screen => with ScreenIo = screen.io() {
-    // This waits until now, so that there's sure to be a card to say what was found.
+    // This waits until now, so that a game that can't start moves nothing.
     app.check_for_damage()
     ui.run(edit app, options, (edit draft, edit provider) => with ui.View = edit provider {
       view.show(edit draft)

@@ -3,9 +3,12 @@ import ./game { PageNumber }
 import ./record { Finish, Record, is_fastest_of }
 import ./record_file { RecordFile }
 
+// What there is to say about damage to the record, and whether the player has seen it yet.
+pub type DamageWarning = absent | unseen | seen
+
 // `saved` is the record as it was last read or written, and `unsaved` has the finishes that are
 // still to go in it. `failure` says why. `best_before` is the speed that the latest finish had to
-// beat. `was_damaged` lasts until the player has been told.
+// beat.
 pub type Progress {
   file: RecordFile,
   pub readonly saved: Frozen<Record>,
@@ -13,10 +16,14 @@ pub type Progress {
   pub readonly failure: Text? = none,
   pub readonly has_saved: Bool = false,
   pub readonly best_before: Size? = none,
-  pub readonly was_damaged: Bool = false,
+  pub readonly damage_warning: DamageWarning = :absent,
 }
   claim (@failure is none) == @unsaved.is_empty()
   claim every method except [add, save] { @unsaved == old @unsaved }
+  // A warning stays until it has been seen.
+  claim every method except [note_damage_seen] {
+    if old @damage_warning == :unseen { @damage_warning == :unseen }
+  }
 
 pub fn Progress.new(take file: RecordFile) -> Progress {
   Progress { file, saved: Frozen.of(Record.new()) }
@@ -36,15 +43,31 @@ pub fn Progress.check_for_damage(edit self) {
 fn Progress.load(edit self) {
   claim before RecordFile.set_aside(_) { last RecordFile.read returned none }
 
-  found = @file.read()
-  @saved = Frozen.of(found else Record.new())
-  if found is none {
-    @was_damaged = true
-    @file.set_aside()
-  }
+  if @read() == :damaged { @file.set_aside() }
 }
 
-pub fn Progress.dismiss_damage(edit self) { @was_damaged = false }
+type Found = sound | damaged
+
+// A damaged record counts as a new one.
+fn Progress.read(edit self) -> Found {
+  claim if RecordFile.read returned none { @damage_warning == :unseen }
+
+  found = @file.read()
+  @saved = Frozen.of(found else Record.new())
+  if found is not none { return :sound }
+  @damage_warning = :unseen
+  :damaged
+}
+
+// If the file can't be renamed, the warning is just given again.
+pub fn Progress.note_damage_seen(edit self) {
+  @damage_warning = :seen
+  @file.mark_reported() catch _ {}
+}
+
+pub fn Progress.dismiss_damage(edit self) {
+  if @damage_warning == :seen { @damage_warning = :absent }
+}
 
 // Returns the record with all of this sitting's finishes in it, saved or not.
 pub fn Progress.record(self) -> Record {
@@ -62,10 +85,11 @@ pub fn Progress.record(self) -> Record {
 
 pub fn Progress.best(self, page: PageNumber) -> Size? { @record().bests.get(page) }
 
-// Catches up with other games. A record that's damaged or can't be read is left to the next save.
+// Catches up with other games, and with any damage that they found and didn't get to report. A
+// record that's damaged or can't be read is left where it is.
 pub fn Progress.refresh(edit self) {
-  found = @file.read() catch _ { return }
-  if found is some(record) { @saved = Frozen.of(record) }
+  _ = @read() catch _ {}
+  if @file.has_unreported_damage() catch _ { false } { @damage_warning = :unseen }
 }
 
 // Judges a finish against the record as it is now, and saves it if it can.

@@ -108,8 +108,10 @@ test "each damaged record is moved aside under a name of its own" {
   path = saved_path()
   for damaged in ["", "first", "second"] {
     Fs.files[path] = copy damaged.bytes
-    progress = open()
-    expect progress.was_damaged and progress.record() == Record.new() and not open().was_damaged
+    var progress = open()
+    expect progress.damage_warning == :unseen and progress.record() == Record.new()
+    progress.note_damage_seen()
+    expect open().damage_warning == :absent
   }
 
   aside = [1, 2, 3].map(number => Fs.files["{path}.damaged-{number}"].utf8_lossy())
@@ -121,17 +123,19 @@ test "a record that's damaged during a sitting is moved aside by the next save" 
   var progress = open()
   Fs.files[path] = copy "damaged".bytes
   progress.finish(1, 50)
-  expect progress.was_damaged and progress.best_before is none and progress.failure is none
+  expect progress.damage_warning == :unseen
+  expect progress.best_before is none and progress.failure is none
+  progress.note_damage_seen()
   expect open().best(1) == 50 and Fs.files["{path}.damaged-1"] == "damaged".bytes
 }
 
 test "a damaged record that can't be moved isn't saved over" {
   path = saved_path()
   Fs.files[path] = copy "damaged".bytes
-  Fs.denied = ["{path}.damaged-1"]
+  Fs.denied = ["{path}.damaged"]
   var progress = open()
   progress.finish(1, 50)
-  expect progress.was_damaged and progress.failure is not none
+  expect progress.damage_warning == :unseen and progress.failure is not none
   expect Fs.files[path] == "damaged".bytes
 }
 
@@ -147,4 +151,14 @@ test "games that find the same damage keep its bytes, and don't move each other'
   for game, was_saved in were_saved {
     if was_saved { expect open().best(2 + game) == 200 }
   }
+}
+
+test "a power cut as damage is set aside loses neither its bytes nor its warning" {
+  path = saved_path()
+  var progress = open()
+  Fs.files[path] = copy "damaged".bytes
+  Disk.power_loss_after = each(0..10)
+  progress.finish(1, 50)
+  Disk.restart(each(0..10))
+  expect open().damage_warning == :unseen and Fs.files.values().has(copy "damaged".bytes)
 }

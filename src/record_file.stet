@@ -36,19 +36,25 @@ pub fn RecordFile.read(self) -> Record? {
 // The file has the old record or the new one, however the game ends.
 pub fn RecordFile.write(self, record: Record) { io.save(@path(), @encode(record)) }
 
-// Moves the file to the first name that's free, so nothing that was set aside before is erased.
-pub fn RecordFile.set_aside(self) {
-  var number = 1
-  loop {
-    io.rename_new(
-      @path(),
-      "{folder()}/{@name}.damaged-{number}",
-    ) catch io.Error { reason: :exists, .. } {
-      number += 1
-      continue
-    }
+// A damaged record has this name until the player has been told, so that any later game can tell.
+fn RecordFile.unreported_path(self) -> Path { "{folder()}/{@name}.damaged" }
 
-    return
+pub fn RecordFile.has_unreported_damage(self) -> Bool { io.exists(@unreported_path()) }
+
+// Moves the record out of the way. One warning will do for it and for any that's still unreported.
+pub fn RecordFile.set_aside(self) {
+  @mark_reported()
+  io.rename_new(@path(), @unreported_path())
+}
+
+// Gives an unreported record the first number that's free, so no earlier one is erased.
+pub fn RecordFile.mark_reported(self) {
+  var number = 1
+  while @has_unreported_damage() {
+    // It's missing if another game has just done this.
+    numbered: Path = "{folder()}/{@name}.damaged-{number}"
+    io.rename_new(@unreported_path(), numbered) catch io.Error { reason: :exists | :missing, .. } {}
+    number += 1
   }
 }
 

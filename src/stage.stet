@@ -91,7 +91,7 @@ fn before_page(game: Game, progress: Progress) -> List<Line> {
 fn your_best(speed: Size) -> Line { :plain("Your best: {speed} a minute") }
 
 fn damage_notice(progress: Progress) -> List<Line> {
-  if not progress.was_damaged { return [] }
+  if progress.damage_warning == :absent { return [] }
   [:warning("The record was damaged, so this text starts afresh."), :blank]
 }
 

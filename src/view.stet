@@ -73,6 +73,9 @@ pub fn show(edit app: App) {
     if shown.game.phase == :playing { shown.origin == (old app).origin }
   }
 
+  // A warning counts as seen only while its card is in the window.
+  claim before Progress.note_damage_seen(_) { last App.shows_card returned true }
+
   // `draw` has the whole window to itself.
   claim never uses ui.View except [ui.intercept_keys, ui.every, ui.quit, ui.with_size, draw]
   claim ui.with_size.calls.size == 1
@@ -93,6 +96,16 @@ pub fn show(edit app: App) {
   }
 
   ui.with_size((columns, rows) => draw(edit app, columns, rows))
+
+  // A timer can't fire until the frame that started it has been drawn.
+  if app.progress.damage_warning == :unseen and app.shows_card() and ui.every("seen", 1ms) {
+    app.progress.note_damage_seen()
+  }
+}
+
+// Whether the window has the card before a page, or its results.
+fn App.shows_card(self) -> Bool {
+  @game.phase is :ready | :scored and @list is none and not @is_cut_off
 }
 
 // The stage is centered between pages. While a page is being read it stays where it is, whatever
