@@ -257,6 +257,28 @@ test "damage that's found in a window too small for a card is reported by the ne
   })
 }
 
+test "the card warns of a record that can't be read, until it can be" with scenarios {
+  with_eight(() => {
+    var first = Sitting("eight.txt")
+    expect first.shows("Press Space") and not first.shows("The record")
+    speed = first.finish()
+    _ = first.quit()
+    [record] = records().entry_list() else panic("there's one record")
+    remove_file(record.key)
+    main_host().edit_disk(disk => disk.folders[record.key] = true)
+
+    var next = Sitting("eight.txt")
+    expect next.has_line("The record can't be read, so bests may be missing.")
+    expect next.shows("Page 1") and not next.shows("damaged") and records().is_empty()
+
+    main_host().edit_disk(disk => _ = disk.folders.swap_remove(record.key))
+    write_file(record.key, record.value)
+    next.press("l{up}\r")
+    expect next.shows("Page 1") and next.has_line("Your best: {speed} a minute")
+    expect not next.shows("The record")
+  })
+}
+
 // Opens the list, and returns its heading and rows with one space between words.
 fn Sitting.list(edit self) -> List<Text> {
   @press("l")
