@@ -1,4 +1,5 @@
 // A Session runs the view with no terminal.
+import file_details
 import io
 import system { FakeDisk, FakeEnv, FakeLog }
 import ./record_file { RecordFile }
@@ -612,5 +613,76 @@ test "the first card after any damage says so, and a later sitting doesn't" (
 
     player.wait(1)
     expect damaged.keys().all(kept => Fs.files.values().count(file => file == kept) == 1)
+  }
+}
+
+type Obstacle =
+  | nothing
+  | denied
+  | folder
+  | link_to_nowhere
+  | link_to_itself
+  | file_for_folder
+  | link_for_folder
+  | no_home
+
+// Keeps the record at this path from being read, in a way that `clear_away` can undo.
+fn obstruct(obstacle: Obstacle, path: Text) {
+  (record, folder): (Path, Path) = (system.any_path(path), "state/speck")
+  if obstacle is :folder | :link_to_nowhere | :link_to_itself { io.remove(record) }
+  if obstacle is :file_for_folder | :link_for_folder { io.remove_tree(folder) }
+  match obstacle {
+    :nothing => {}
+    :denied => Fs.denied = [path]
+    :folder => io.make_folders(record)
+    :link_to_nowhere => file_details.make_symlink("gone", record)
+    :link_to_itself =>
+      file_details.make_symlink(system.any_path(path.cut_last('/').1 else path), record)
+    :file_for_folder => io.save(folder, "")
+    :link_for_folder => file_details.make_symlink("gone", folder)
+    :no_home => Env.vars = Map()
+  }
+}
+
+fn clear_away() {
+  Fs.denied = []
+  Env.vars["XDG_STATE_HOME"] = "state"
+  io.remove_tree("state")
+}
+
+type WayToCard = new_sitting | restart | turn_page | list
+
+test "a card warns just when the record can't be read, whatever is in the way" {
+  (obstacle, way) = (each(Obstacle.all), each(WayToCard.all))
+  text = "a\n\n".repeat(8)
+  var player = Player.new(text)
+  for page in 1..=2 {
+    player.app.progress.add(Finish { page, speed: 999, is_last_page: page == 2 })
+  }
+
+  [record] = Fs.files.entry_list() else panic("there's one record")
+
+  // It's in the way, then the record is back, and then there's none.
+  for round in 0..3 {
+    player = Player.started(text)
+    _ = player.read_words(7)
+    clear_away()
+    if round < 2 { Fs.files[record.key] = record.value }
+    if round == 0 { obstruct(obstacle, record.key) }
+    match way {
+      :new_sitting => {
+        player = Player.new(text)
+        player.app.progress.refresh()
+      }
+      :restart => player.press("r")
+      :turn_page => player.press("\r")
+      :list => player.press("l\r")
+    }
+
+    screen = player.screen()
+    warns = screen.contains("The record can't be read, so bests may be missing.")
+    expect warns == (round == 0 and obstacle != :nothing)
+    expect screen.contains("Press Space") and not screen.contains("damaged")
+    if not warns { expect screen.contains("Your best: 999") == (round < 2) }
   }
 }
