@@ -14,7 +14,7 @@
 8. The total has each page that I've finished in this sitting exactly once, by its latest finished try.
 9. A page's best is the fastest that I've finished that page of that text. Once saved, it's never lost or lowered, however the game ends and however many are running.
 10. With `--verse`, words from two lines of my file never share a line on the page.
-11. The first card that I see tells me if my record was found damaged.
+11. The first card that I see tells me if my record was found damaged, or can't be read.
 
 ## Other rules
 - A tick is 40 ms. A word needs 3 ticks, and one more for every two columns of its width, rounded up.
@@ -43,6 +43,7 @@
 - A text's contents are its bytes, so the same words in another encoding have another record.
 - A text has one record for `--verse` and another for when it's refilled. A sitting reads and changes only its own, and neither makes a later sitting use the option.
 - The record is read again for each card, list and finish, and on leaving, so they show what other games have saved. If it can't be read, they go by what was read last.
+- A record can't be read if a file is in its folder's place, if it or its folder is a link that leads nowhere, or if neither `XDG_STATE_HOME` nor `HOME` is set. A broken link above that folder is out of the game's reach, and looks like no record.
 - A damaged record counts as a new one whenever it's read, and the card or the results then say so, until the clock is next started. It's moved aside when a game takes over the terminal and when a page is finished.
 - A warning has been seen once the terminal has taken its card, however briefly that stays. Until then, every game of that text gives it.
 - If a record is damaged or deleted while a game is open, that game doesn't put back the bests that it had read. The text starts afresh, with just the finishes that hadn't been saved.

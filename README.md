@@ -54,7 +54,8 @@ They're in the folder `speck` under `$XDG_STATE_HOME`, or under `~/.local/state`
 ### When things go wrong
 - Several games may have the same text open. Each finish is judged against the record as it is then, and none wipes out another's.
 - If the record can't be saved, the results say "Not saved", and you can play on. That finish counts in this sitting's bests and list, and is saved with the next one that can be. If none is, the reason is on standard error when you leave, and the exit code is as usual.
-- A damaged record is renamed to end in `.damaged-1`, or the next number that's free, and is never erased. The text starts afresh, and the first card that you see says so, even if that's in a later sitting. Until then, the name ends in just `.damaged`. A record that can't be opened is left alone.
+- A damaged record is renamed to end in `.damaged-1`, or the next number that's free, and is never erased. The text starts afresh, and the first card that you see says so, even if that's in a later sitting. Until then, the name ends in just `.damaged`.
+- A record that can't be read is left alone, and you can play on. The card before a page says that bests may be missing, until the record can be read again.
 
 ## What's proved
 These are proved for any text and any way of playing, within the limits that follow the list. The first ten have the numbers of their rules in NOTES.md.

@@ -8,7 +8,7 @@ pub type DamageWarning = absent | unseen | seen
 
 // `saved` is the record as it was last read or written, and `unsaved` has the finishes that are
 // still to go in it. `failure` says why. `best_before` is the speed that the latest finish had to
-// beat.
+// beat. `is_unreadable` means that the last try at reading the record failed.
 pub type Progress {
   file: RecordFile,
   pub readonly saved: Frozen<Record>,
@@ -17,6 +17,7 @@ pub type Progress {
   pub readonly has_saved: Bool = false,
   pub readonly best_before: Size? = none,
   pub readonly damage_warning: DamageWarning = :absent,
+  pub readonly is_unreadable: Bool = false,
 }
   claim (@failure is none) == @unsaved.is_empty()
   claim every method except [add, save] { @unsaved == old @unsaved }
@@ -51,8 +52,14 @@ type Found = sound | damaged
 // A damaged record counts as a new one.
 fn Progress.read(edit self) -> Found {
   claim if RecordFile.read returned none { @damage_warning == :unseen }
+  claim @is_unreadable == not (RecordFile.read returned _)
 
-  found = @file.read()
+  found = @file.read() catch e {
+    @is_unreadable = true
+    fail e
+  }
+
+  @is_unreadable = false
   @saved = Frozen.of(found else Record.new())
   if found is not none { return :sound }
   @damage_warning = :unseen

@@ -29,8 +29,18 @@ fn RecordFile.path(self) -> Path { "{folder()}/{@name}" }
 
 // A text that has no file has a new record. Returns none if the file is damaged.
 pub fn RecordFile.read(self) -> Record? {
-  saved = io.read(@path()) catch io.Error { reason: :missing, .. } { return Record.new() }
+  saved = io.read(@path()) catch io.Error { reason: :missing, .. } {
+    refuse_broken_link(folder())
+    refuse_broken_link(@path())
+    return Record.new()
+  }
+
   @decode(saved)
+}
+
+// A link that leads nowhere reads as missing, but the record may be on a disk that isn't there now.
+fn refuse_broken_link(path: Path) {
+  if io.exists(path) and io.stat(path) is none { fail io.error(path, :missing) }
 }
 
 // The file has the old record or the new one, however the game ends.
