@@ -332,6 +332,26 @@ test "a speck that passes over a trigram doesn't shift its line in tmux" {
   expect was_hidden
 }
 
+test "a drawn-out word is shown whole, and its line stays put as a speck passes over it" {
+  word = each("ข" + "ำ".repeat(20), "ह" + "ा".repeat(20))
+  var player = Player.started("{word} one two three"), was_hidden = false
+  for _ in 0..80 {
+    player.wait(5)
+    line = copy player.screen().lines()[4]
+    if reading.is_hidden(player.app.game.reading.page.words[0], player.app.game.reading.specks) {
+      was_hidden = true
+    } else {
+      expect line.replace("▓", " ").starts_with("{" ".repeat(10)}{word} ")
+    }
+
+    if line.cut_text("one") is (before, some(_)) { expect before.char_count() == 10 + 22 }
+    expect line.cut_text("three").0.char_count() == 10 + 30
+  }
+
+  player.press(" ")
+  expect was_hidden and player.place_of("one") == (4, 32) and player.place_of("···") == (5, 32)
+}
+
 type Columns = Int where 0 <= it <= 2
 
 // How wide a terminal draws some of the characters that terminals disagree on. One that's set up
