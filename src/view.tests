@@ -2,6 +2,7 @@
 import file_details
 import io
 import system { FakeDisk, FakeEnv, FakeLog }
+import unicode
 import ./record_file { RecordFile }
 
 with Env = FakeEnv { vars: Map.of_pairs([("XDG_STATE_HOME", "state")]), arguments: [] },
@@ -350,6 +351,78 @@ test "a drawn-out word is shown whole, and its line stays put as a speck passes 
 
   player.press(" ")
   expect was_hidden and player.place_of("one") == (4, 32) and player.place_of("···") == (5, 32)
+}
+
+// Each kind of character that Unicode joins to its neighbors, and some for them to join.
+table Part      | text: Str {
+  latin         | "k"
+  digit         | "1"
+  wide          | "字"
+  accent        | "\u{301}"
+  thai_vowel    | "\u{e33}"
+  hindi_vowel   | "\u{93e}"
+  consonant     | "\u{915}"
+  conjunct      | "\u{94d}\u{915}"
+  virama        | "\u{94d}"
+  prefix        | "\u{d4e}"
+  unseen_prefix | "\u{600}"
+  jamo          | "\u{1100}"
+  jamo_vowel    | "\u{1161}"
+  syllable      | "한"
+  flag_half     | "\u{1f1ec}"
+  heart         | "❤"
+  as_emoji      | "\u{fe0f}"
+  keycap        | "\u{20e3}"
+  woman         | "👩"
+  skin_tone     | "\u{1f3fb}"
+  joiner        | "\u{200d}"
+  joined_woman  | "\u{200d}👩"
+}
+
+// Most parts come once, and the rest up to 20 times.
+fn drawn_out(parts: [(Part, u8)]) -> Text {
+  parts.map(((part, times)) => part.text.repeat(max(times % 40 - 19, 1))).join("")
+}
+
+// A frame's text doesn't say which column anything is in, so this writes over those cells, and
+// looks for a change.
+fn has_at(frame: tui.Frame, column: Int, row: Int, text: Str) -> Bool {
+  var written = copy frame
+  written.put(column, row, text, Style {})
+  written.text() == frame.text()
+}
+
+// The parts of an emoji are left out, since they may share one picture.
+fn with_width(text: Str) -> List<Char> {
+  text.char_list()
+    .filter(char => char != ' ' and Int(char) < 0x1f300 and unicode.char_width(char) > 0)
+}
+
+test "whatever letters a word has, it keeps to its own columns and loses none that take one" (
+  words: List<List<(Part, u8)>>,
+  moves: List<(Press, u8)>,
+) {
+  text = words.first_items(6).map(parts => "{drawn_out(parts.first_items(6))} | ").join("")
+  var player = Player.started("{text} |".repeat(4))
+  for (move, ticks) in [(Press.enter, u8(0))] + moves.first_items(4) {
+    player.press(move.keys)
+    for _ in 0..ticks { player.app.game.tick() }
+    if player.app.game.phase != :playing { continue }
+
+    (frame, state) = (player.frame(), player.app.game.reading)
+    lines = frame.text().lines().map(line => copy line)
+    for line in state.page.words.chunks_by(word => word.row) {
+      row = line[0].row + 1
+      if lines[row].contains("(o)") { continue }
+      if not lines[row].contains("▓") {
+        expect with_width(lines[row]) == line.flat_map(word => with_width(word.text))
+      }
+
+      for word in line.filter(word => word.text == "|") {
+        expect [" |", " ▓", "▓|", "▓▓"].any(cells => has_at(frame, word.column - 1, row, cells))
+      }
+    }
+  }
 }
 
 type Columns = Int where 0 <= it <= 2
