@@ -7,7 +7,7 @@
 1. Words count one at a time, in order. I can't skip one, and I never lose one that I've read.
 2. A word counts when I've rested on it long enough with no letter covered, and never sooner.
 3. A speck moves only because my eye moved, by its own drag, and by sinking steadily.
-4. The text never shifts while I read it, in a window of any size.
+4. The text never shifts while I read it, in a window of any size and whatever letters it has.
 5. What I see is what counts: a word is held up just when a speck on the screen hides some of it.
 6. With `--verse` or without it, I get every word of my file once, in its order, and I can always finish the page.
 7. My reading speed is the words that I read over the time on the clock.
@@ -29,6 +29,7 @@
 - With `--verse`, each line of the file begins a new line, and wraps if it's too long. A line with no words takes no room, and indentation is dropped.
 - A line of the file ends only with LF, CR or both. A form feed or Unicode's line separator is just a gap between words.
 - A word is whatever lies between spaces, control characters or invisible characters, in any script. One that's wider than a line, or longer than 2,048 bytes, is cut into several. It's cut between letters, unless one letter alone is too wide or too long, and then it may lose accents.
+- A letter of more than 16 characters, such as a drawn-out Thai word, is shown in pieces of up to 16. It may lose accents, and if it has an emoji, that may lose parts or the end of its word. A speck that touches a letter or a piece hides all of it.
 - A sign that has no width isn't shown, such as an accent that stands alone, or the Arabic ۝.
 - Still text matters more than every letter, so each has the columns that Unicode's tables give it. If a terminal draws it narrower, there's a gap after it. If wider, as some East Asian settings do with é, ’ and a speck's ▓, the next letter may wipe it out.
 - A file is read as UTF-8, or as UTF-16 if it has that byte-order mark. Bytes that can't be decoded show as �. A file that has a NUL or no words is refused with exit code 1, and so is a `--page` past its end.

@@ -92,6 +92,7 @@ These are proved for any text and any way of playing, within the limits that fol
 - The finished screen: each word's letters, colors and bar against the rules, and the numbers on the status line, the results card and the lines that are printed on leaving.
 - That the remark on the results fits that try's speed.
 - That the window shows each cell that was drawn, in its place and with nothing else, in windows of many sizes and through glances, hidden words, pauses and resizes.
+- That a word of any letters, however drawn out, is shown whole and shifts nothing after it. An emoji of more than 16 characters may be cut short.
 - That each letter stays in its column on a terminal that has other widths for some of them.
 - That sharp glances beat both waiting and lingering, on each page of the essay.
 - That very large and odd files open in the built program.
@@ -112,5 +113,6 @@ It's checked as the game runs that a word is 1 to 52 columns wide, that a page h
 | page_list.stet | The list's rows, selection and scrolling |
 | patience.stet | The proof that a page can be finished, which the game doesn't run |
 | paint.stet, stage.stet | Drawing the field, and the status line and cards around it |
+| glyphs.stet | Cutting text into what one cell of the screen can hold |
 | steady.stet | Keeping each letter in its column, whatever widths the terminal uses |
 | view.stet, main.stet | The keys, the window and the command line |

@@ -1,7 +1,7 @@
 // Draws the field: dark ink on bright paper, since that's where floaters show.
-import unicode
 import extra/tui { Color, Frame, Style }
 import ./field { Cell }
+import ./glyphs
 import ./page_list { PageList }
 import ./reading { Reading, is_hidden, ticks_to_read }
 import ./speck { Speck }
@@ -131,10 +131,18 @@ fn draw_word(edit frame: Frame, reading: Reading, index: Size) {
       }
   }
 
+  // None is drawn past the word's own columns.
+  claim before Frame.put(_, column, _, letter, _) {
+    column + tui.display_width(letter) <= place.column + place.width
+  }
+
   word = reading.page.words[index]
   is_due = index == reading.words_read
   var cell = Cell { column: word.column, row: word.row }
-  for letter in unicode.graphemes(word.text) {
+  for letter in glyphs.of(word.text) {
+    // An emoji with too many parts for one cell may take more columns in several.
+    if cell.column + tui.display_width(letter) > word.column + word.width { break }
+
     style = Style {
       color: if index < reading.words_read { faded_ink } else { ink },
       background: if word.has(reading.gaze) { highlight } else { background(reading.specks, cell) },

@@ -1,3 +1,4 @@
+import unicode
 import ./eye { Move }
 import ./page { Page }
 import ./speck { Kind }

@@ -1,9 +1,9 @@
 // Shows a frame so that its letters stay in their columns. Terminals disagree about the widths of
 // some characters, and in a canvas, a speck that covered one would shift the rest of its line.
 // So each row is cut into elements, and term_ui tells the terminal where each of those begins.
-import unicode
 import extra/term_ui as ui
 import extra/tui { Frame, Run }
+import ./glyphs
 
 // Shows the frame with its top left corner at this column and row of the space that it's given.
 pub fn show(column: Size, row: Size, frame: Frame) {
@@ -81,8 +81,9 @@ fn show_run(run: Run) {
 // is kept whole, or on a terminal that draws it wide, each would wipe out the one before it.
 fn pieces(text: Str) -> List<Text> {
   var found = List<Text>(), previous = ""
-  for letter in unicode.graphemes(text) {
-    joins = previous.is_ascii() or (letter == previous and tui.display_width(letter) == 1)
+  for letter in glyphs.of(text) {
+    repeats = letter == previous and tui.display_width(letter) == 1 and not glyphs.is_full(letter)
+    joins = previous.is_ascii() or repeats
     if joins and edit found.last() is some(piece) { piece.add(letter) } else { found.push(letter) }
     previous = letter
   }

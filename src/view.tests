@@ -392,10 +392,13 @@ fn has_at(frame: tui.Frame, column: Int, row: Int, text: Str) -> Bool {
   written.text() == frame.text()
 }
 
-// The parts of an emoji are left out, since they may share one picture.
 fn with_width(text: Str) -> List<Char> {
-  text.char_list()
-    .filter(char => char != ' ' and Int(char) < 0x1f300 and unicode.char_width(char) > 0)
+  text.char_list().filter(char => char != ' ' and unicode.char_width(char) > 0)
+}
+
+// The parts of an emoji share their columns only if they fit in one cell.
+fn may_lose_parts(word: Str) -> Bool {
+  word.char_count() > 16 and ["❤", "👩", "\u{1f3fb}"].any(emoji => word.contains(emoji))
 }
 
 test "whatever letters a word has, it keeps to its own columns and loses none that take one" (
@@ -414,7 +417,7 @@ test "whatever letters a word has, it keeps to its own columns and loses none th
     for line in state.page.words.chunks_by(word => word.row) {
       row = line[0].row + 1
       if lines[row].contains("(o)") { continue }
-      if not lines[row].contains("▓") {
+      if not lines[row].contains("▓") and not line.any(word => may_lose_parts(word.text)) {
         expect with_width(lines[row]) == line.flat_map(word => with_width(word.text))
       }
 
