@@ -3,6 +3,7 @@ import file_details
 import io
 import system { FakeDisk, FakeEnv, FakeLog }
 import unicode
+import ./patience
 import ./record_file { RecordFile }
 
 with Env = FakeEnv { vars: Map.of_pairs([("XDG_STATE_HOME", "state")]), arguments: [] },
@@ -760,8 +761,8 @@ test "a card warns just when the record can't be read, whatever is in the way" {
 
   // It's in the way, then the record is back, and then there's none.
   for round in 0..3 {
-    player = Player.started(text)
-    _ = player.read_words(7)
+    player = Player.new(text)
+    patience.finish_page(edit player.app.game)
     clear_away()
     if round < 2 { Fs.files[record.key] = record.value }
     if round == 0 { obstruct(obstacle, record.key) }
