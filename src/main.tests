@@ -217,3 +217,56 @@ test "the first card reports damage even if the folder stays locked, and the rec
   expect main() == 0 and Fs.files == before
   expect screens()[0].contains("The record was damaged, so this text starts afresh.")
 }
+
+// A terminal that takes no output from the start of each stall to its end.
+type Stalling { stalls: List<(MonotonicTime, MonotonicTime)> }
+
+Stalling is Stdout {
+  forward write, flush
+
+  fn write_unbuffered(self, data: [u8], more_ms: Int) -> Stdout.write_unbuffered {
+    for (start, end) in @stalls {
+      now = Clock.monotonic()
+      if start <= now < end and tasks.sleep(end - now) != :woke { return :canceled }
+    }
+
+    Stdout.write_unbuffered(data, more_ms)
+  }
+}
+
+// Returns the time on a screen's clock.
+fn clock_on(screen: Str) -> Duration {
+  time = screen.cut_text(" 0:").1 else panic("there's no clock in {screen}")
+  100ms * (time.first_bytes(4).replace(".", "").to_int() else panic("no time is in {screen}"))
+}
+
+// Some play, and then a stall, during which the player may go on pressing keys.
+data Stall { after: u8, length: u8, has_keys: Bool }
+
+test "the clock counts the time that the terminal took output, and little of any stall" (
+  stalls: List<Stall>,
+) {
+  run_as_written()
+  Fs.files["book.txt"] = copy "one two three".bytes
+  Stdin.after(1s, " d")
+  var terminal = Stalling { stalls: [] }, time = 1s, flowing = 0s, allowed = 0s
+  for stall in stalls.first_items(3) {
+    (gap, length) = (100ms + 4ms * Int(stall.after), 40ms * Int(stall.length))
+    start = Clock.monotonic() + time + gap
+    terminal.stalls.push((start, start + length))
+    if stall.has_keys {
+      for beat in 0..8 {
+        Stdin.after(time + gap + length * beat / 8, ["wd"[beat % 2]])
+      }
+    }
+
+    time += gap + length
+    flowing += gap
+    allowed += min(length, 2s)
+  }
+
+  Stdin.after(time + 1s, "\x03")
+  with Stdout = terminal { expect main() == 130 }
+  last = screens().last_where(screen => screen.contains("Esc pause")) else panic("it was played")
+  expect flowing + 800ms <= clock_on(last) <= flowing + 1s + allowed
+}
