@@ -20,7 +20,7 @@
 - A tick is 40 ms. A word needs 3 ticks, and one more for every two columns of its width, rounded up.
 - The ticks on a word are consecutive. Looking away, or one covered letter, starts the word again.
 - Part of a tick doesn't count, so a pause forgets it, and any number of moves can fit between two ticks.
-- There's no time limit. The clock counts ticks, so if the terminal falls behind, the clock slows down with the game.
+- There's no time limit. The clock counts ticks, so if the terminal falls behind, the clock slows down with the game. While it refuses output no tick counts, though keys still work. A best counts even if the game was held up.
 - Page N has N specks, up to six. They start each page at rest in the top margin, and nothing is random.
 - The eye pushes a speck only as it moves. There's no spring or wall, so a speck can leave the screen, and later eye movements draw it back.
 - Each speck has its own shape, which decides the words that it holds up.

@@ -26,6 +26,8 @@ The total of the pages that you've finished in this sitting is printed when you 
 
 A glance throws the specks after your gaze. Come back at once and they sail on without you, but linger and you'll drag them home again. A far margin flings harder than a near one. You can also wait for a speck to sink past, but the clock is running.
 
+If the terminal stops taking output, the clock, the specks and the words wait for it, and play then goes on by itself. At most 2 seconds of a stall count. But the game can't know of one that a connection's buffer hides, so the clock runs on until that buffer is full.
+
 ## Poems, lyrics and plays
 Text is usually refilled, so its lines run together. With `--verse`, each line of the file begins a new line on the page, whether it ends with LF, CR or both. One that's too long wraps, onto the next page if need be. A line with no words takes no room, so there's no gap between stanzas. Indentation is dropped, and words are one space apart.
 
@@ -115,4 +117,5 @@ It's checked as the game runs that a word is 1 to 52 columns wide, that a page h
 | paint.stet, stage.stet | Drawing the field, and the status line and cards around it |
 | glyphs.stet | Cutting text into what one cell of the screen can hold |
 | steady.stet | Keeping each letter in its column, whatever widths the terminal uses |
+| backlog.stet | Noticing that the terminal has stopped taking output |
 | view.stet, main.stet | The keys, the window and the command line |

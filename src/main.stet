@@ -7,6 +7,7 @@ import io
 import screen_io { ScreenIo }
 import terminal
 import extra/term_ui as ui
+import ./backlog { Backlog, Frames, WatchedScreen }
 import ./game { Game, PageNumber }
 import ./page { Layout }
 import ./progress { Progress }
@@ -63,9 +64,11 @@ fn run_on_screen(edit app: App) -> ui.Ending {
   (ending, received) = terminal.full_screen(time_to_stop, screen => with ScreenIo = screen.io() {
     // This waits until now, so that a game that can't start moves nothing.
     app.check_for_damage()
-    ui.run(edit app, options, (edit draft, edit provider) => with ui.View = edit provider {
-      view.show(edit draft)
-    })
+    with Backlog = Frames {}, ScreenIo = WatchedScreen {} {
+      ui.run(edit app, options, (edit draft, edit provider) => with ui.View = edit provider {
+        view.show(edit draft, is_stalled: not Backlog.is_empty())
+      })
+    }
   })
 
   // If a signal stopped the program, it exits by that signal once main has returned.

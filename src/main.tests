@@ -204,12 +204,18 @@ test "a bookmark that's past the end opens page 1, and its row in the list opens
   expect not shown.any(screen => screen.contains("A comma"))
 }
 
-test "the first card reports damage even if the folder stays locked, and the record is left alone" {
-  run_as_written()
+// Saves a record for the book and cuts off its last byte. Returns its path.
+fn damage_record() -> Text {
   var progress = Progress.new(RecordFile.of("Ishmael"))
   progress.add(Finish { page: 1, speed: 100, is_last_page: true })
   path = Fs.files.keys().first_where(name => name != "book.txt") else panic("it was saved")
   _ = Fs.files[path].pop()
+  path
+}
+
+test "the first card reports damage even if the folder stays locked, and the record is left alone" {
+  run_as_written()
+  _ = damage_record()
   before = copy Fs.files
 
   _lock = record_file.lock()
@@ -218,7 +224,8 @@ test "the first card reports damage even if the folder stays locked, and the rec
   expect screens()[0].contains("The record was damaged, so this text starts afresh.")
 }
 
-// A terminal that takes no output from the start of each stall to its end.
+// A terminal that takes no frame from the start of each stall to its end. It does take what's
+// written as the game leaves the screen, since that write can't wait in a test.
 type Stalling { stalls: List<(MonotonicTime, MonotonicTime)> }
 
 Stalling is Stdout {
@@ -269,4 +276,14 @@ test "the clock counts the time that the terminal took output, and little of any
   with Stdout = terminal { expect main() == 130 }
   last = screens().last_where(screen => screen.contains("Esc pause")) else panic("it was played")
   expect flowing + 800ms <= clock_on(last) <= flowing + 1s + allowed
+}
+
+test "a warning of damage that a stalled terminal held up to the end is left for the next game" {
+  run_as_written()
+  path = damage_record()
+  (start, goes_on) = (Clock.monotonic(), each(false, true))
+  Signals.after(5s, :term)
+  terminal = Stalling { stalls: [(start, start + if goes_on { 3s } else { 1h })] }
+  with Stdout = terminal { _ = main() }
+  expect Fs.files.has(if goes_on { "{path}.damaged-1" } else { "{path}.damaged" })
 }

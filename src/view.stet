@@ -39,8 +39,9 @@ pub fn App.new(take game: Game, take progress: Progress) -> App { App { game, pr
 
 pub fn App.check_for_damage(edit self) { @progress.check_for_damage() }
 
-// This runs again after every key, timer or resize.
-pub fn show(edit app: App) {
+// This runs again after every key, timer or resize. `is_stalled` means that the terminal has yet to
+// take an earlier frame, so the player can't see what happens now.
+pub fn show(edit app: App, is_stalled: Bool) {
   // The eye moves, and a page is opened or restarted, only for a key. The game is never replaced.
   claim never uses Game.move_eye except [press]
   claim never uses Game.turn_page except [press]
@@ -51,6 +52,11 @@ pub fn show(edit app: App) {
   // The clock moves only when its timer says so, and then by one tick.
   claim before Game.tick(_) { last ui.every(_, period) returned true and period == 40ms }
   claim Game.tick.calls.size <= 1
+
+  // While the terminal is stalled, no time passes and no warning is seen.
+  claim if is_stalled {
+    Game.tick never called and Progress.note_damage_seen never called
+  }
 
   // The tick that finishes a page puts that try in the record, and nothing else adds to it.
   claim (Progress.add called) == (Game.tick called and app.game.phase == :scored)
@@ -90,16 +96,17 @@ pub fn show(edit app: App) {
     true
   })
 
-  if app.game.phase == :playing and ui.every("tick", tick_time) {
+  if app.game.phase == :playing and ui.every("tick", tick_time) and not is_stalled {
     app.game.tick()
     if app.game.phase == :scored { app.progress.add(Finish.of(app.game)) }
   }
 
   ui.with_size((columns, rows) => draw(edit app, columns, rows))
 
-  // A timer can't fire until the frame that started it has been drawn.
-  if app.progress.damage_warning == :unseen and app.shows_card() and ui.every("seen", 1ms) {
-    app.progress.note_damage_seen()
+  // A timer can't fire until the frame that started it has been sent.
+  if app.progress.damage_warning == :unseen and app.shows_card() {
+    period = if is_stalled { tick_time } else { 1ms }
+    if ui.every("seen", period) and not is_stalled { app.progress.note_damage_seen() }
   }
 }
 

@@ -29,7 +29,9 @@ fn Player.started(text: Str) -> Player {
 }
 
 fn Player.frame(edit self) -> tui.Frame {
-  @session.render((edit provider) => with ui.View = edit provider { show(edit @app) })
+  @session.render((edit provider) => with ui.View = edit provider {
+    show(edit @app, is_stalled: false)
+  })
 }
 
 fn Player.screen(edit self) -> Text { @frame().text() }
