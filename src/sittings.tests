@@ -1,4 +1,6 @@
 // These tests run whole games, one after another and side by side, on a simulated machine.
+import codec
+import sha256
 import extra/tui
 import server/scenarios {
   HostProcess, main_host, remove_file, run_command, start_command, wait, write_file,
@@ -515,5 +517,41 @@ test "games with and without --verse leave each other's bookmark and bests alone
       == ["1 of 2 pages finished", "Page 1 {fast} a minute", "> Page 2 bookmark"]
     next_verse.press("{up}\r")
     expect next_verse.shows("Page 1   0 of 7 words") and next_verse.shows("Your best: {fast} a")
+  })
+}
+
+test "invisible marks don't split words, and a zero-width space still does" with scenarios {
+  option = each("", " --verse")
+  with_eight(() => {
+    write_file("marks.txt", "said\u{200e}, no can\u{2060}not \u{2068}Ann\u{2069}! one\u{200b}two")
+    var sitting = Sitting("marks.txt{option}")
+    expect sitting.shows("0 of 6 words")
+      and sitting.page_lines() == ["said, no cannot Ann! one two"]
+  })
+}
+
+test "a soft hyphen takes no column and no time, and the record is still the file's"
+    with scenarios {
+  with_eight(() => {
+    text = "hy\u{ad}phen\u{ad}ation"
+    write_file("soft.txt", text)
+    var sitting = Sitting("soft.txt")
+    expect sitting.page_lines() == ["hyphenation"]
+    expect sitting.screen().count("━") + sitting.screen().count("·") == 11
+    wait(1s)
+    expect sitting.shows(" 166 words a minute")
+    expect records().keys().map(path => path.ends_with(codec.hex(sha256.sha256(text)))) == [true]
+  })
+}
+
+test "invisible marks don't fill a line, or make a word by themselves" with scenarios {
+  with_eight(() => {
+    write_file("full.txt", "{"x".repeat(26)}\u{ad}{"x".repeat(26)}")
+    var sitting = Sitting("full.txt")
+    expect sitting.shows("0 of 1 word") and sitting.page_lines() == ["x".repeat(52)]
+
+    write_file("none.txt", "\u{ad} \u{2060}")
+    refused = run_command("none.txt")
+    expect refused.exit_code == 1 and refused.stderr == "speck: there are no words to read\n"
   })
 }
