@@ -287,3 +287,63 @@ test "a warning of damage that a stalled terminal held up to the end is left for
   with Stdout = terminal { _ = main() }
   expect Fs.files.has(if goes_on { "{path}.damaged-1" } else { "{path}.damaged" })
 }
+
+// The marks that README.md says are ignored.
+const marks = "\u{ad}\u{2060}\u{feff}\u{61c}\u{200e}\u{200f}\u{202a}\u{202b}\u{202c}\u{202d}\u{202e}\u{2066}\u{2067}\u{2068}\u{2069}"
+
+// These are set differently if anything comes between them.
+table Scrap  | text: Str {
+  letters    | "can"
+  line       | "mmmmmmmmmmmmmmmmmmmmmmmmmm"
+  space      | " "
+  carriage   | "\r"
+  feed       | "\n"
+  accent     | "\u{301}"
+  woman      | "👩"
+  joiner     | "\u{200d}"
+  flag_half  | "\u{1f1ec}"
+  unseen_gap | "\u{200b}"
+}
+
+// Returns every word of a file as the game sets it, page by page.
+fn words_of(bytes: [u8], layout: Layout) -> List<List<page.Word>> {
+  var game = open_game(bytes, 1, layout), pages = List<List<page.Word>>()
+  for number in 1..=game.count_pages() {
+    game.open_page(number)
+    pages.push(game.reading.page.words)
+  }
+
+  pages
+}
+
+test "a file is set just as it would be without its invisible marks, wherever they are" (
+  scraps: List<(Scrap, u8?)>,
+  layout: Layout,
+) {
+  var plain = "", marked = ""
+  for (scrap, mark) in scraps.first_items(40) {
+    if mark is some(index) {
+      marked.push_char(marks.char_list()[index % marks.char_count()])
+    }
+
+    plain.add(scrap.text)
+    marked.add(scrap.text)
+  }
+
+  meant = words_of("{plain.repeat(5)}end", layout)
+  file = "{marked.repeat(5)}end"
+  expect words_of(file, layout) == meant
+  utf16 = "\u{feff}{file}".to_utf16().flat_map(unit => copy unit.le_bytes()[..])
+  expect words_of(utf16, layout) == meant
+}
+
+test "those marks are all that's left out of a file" {
+  var every_char = "", meant = ""
+  for code in 1..0x11_0000 {
+    char = Char.of(u32(code)) else continue
+    every_char.push_char(char)
+    if not marks.contains("{char}") { meant.push_char(char) }
+  }
+
+  expect text_file.decode(every_char) == meant
+}
