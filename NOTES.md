@@ -1,7 +1,7 @@
 # Notes
 
 ## Open questions
-- Should `--verse` share anything with the text's usual record? For now it has a bookmark and bests of its own, since page N is usually other words, and rule 9 is about the same page. That goes even for a text whose pages are the same either way, such as the essay.
+None.
 
 ## Rules that must always hold
 1. Words count one at a time, in order. I can't skip one, and I never lose one that I've read.
@@ -9,7 +9,7 @@
 3. A speck moves only because my eye moved, by its own drag, and by sinking steadily.
 4. The text never shifts while I read it, in a window of any size and whatever letters it has.
 5. What I see is what counts: a word is held up just when a speck on the screen hides some of it.
-6. With `--verse` or without it, I get every word of my file once, in its order, and I can always finish the page.
+6. With `--verse` or without it, I get every word of my file once, in its order, and I can always finish the page. No soft hyphen, joiner or direction mark that README.md lists splits or widens a word.
 7. My reading speed is the words that I read over the time on the clock.
 8. The total has each page that I've finished in this sitting exactly once, by its latest finished try.
 9. A page's best is the fastest that I've finished that page of that text. Once saved, it's never lost or lowered, however the game ends and however many are running.
@@ -28,7 +28,7 @@
 - A page has seven lines of 52 columns in any window. Without `--verse`, text is refilled, and a blank line starts a new line.
 - With `--verse`, each line of the file begins a new line, and wraps if it's too long. A line with no words takes no room, and indentation is dropped.
 - A line of the file ends only with LF, CR or both. A form feed or Unicode's line separator is just a gap between words.
-- A word is whatever lies between spaces, control characters or invisible characters, in any script. One that's wider than a line, or longer than 2,048 bytes, is cut into several. It's cut between letters, unless one letter alone is too wide or too long, and then it may lose accents.
+- A word is whatever lies between spaces, control characters or invisible characters other than those marks, in any script. One that's wider than a line, or longer than 2,048 bytes, is cut into several. It's cut between letters, unless one letter alone is too wide or too long, and then it may lose accents.
 - A letter of more than 16 characters, such as a drawn-out Thai word, is shown in pieces of up to 16. It may lose accents, and if it has an emoji, that may lose parts or the end of its word. A speck that touches a letter or a piece hides all of it.
 - A sign that has no width isn't shown, such as an accent that stands alone, or the Arabic ۝.
 - Still text matters more than every letter, so each has the columns that Unicode's tables give it. If a terminal draws it narrower, there's a gap after it. If wider, as some East Asian settings do with é, ’ and a speck's ▓, the next letter may wipe it out.
@@ -41,8 +41,8 @@
 - The status line and a page's own results show only the current try, which has to be finished before the page can be turned. The list can open another page without that.
 - The card before the page that a sitting opened at has the instructions, on every try, even after other pages.
 - The remark on the results goes by that try's speed, and changes at 60, 90, 120 and 150 words a minute.
-- A text's contents are its bytes, so the same words in another encoding have another record.
-- A text has one record for `--verse` and another for when it's refilled. A sitting reads and changes only its own, and neither makes a later sitting use the option.
+- A text's contents are its bytes, so the same words in another encoding have another record. A text with invisible marks keeps its bookmark and bests by their page numbers, even if its pages broke elsewhere when they were saved.
+- A text has one record for `--verse` and another for when it's refilled, even if its pages are the same either way. A sitting reads and changes only its own, and neither makes a later sitting use the option.
 - The record is read again for each card, list and finish, and on leaving, so they show what other games have saved. If it can't be read, they go by what was read last.
 - A record can't be read if a file is in its folder's place, if it or its folder is a link that leads nowhere, or if neither `XDG_STATE_HOME` nor `HOME` is set. A broken link above that folder is out of the game's reach, and looks like no record.
 - A damaged record counts as a new one whenever it's read, and the card or the results then say so, until the clock is next started. It's moved aside when a game takes over the terminal and when a page is finished.

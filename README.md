@@ -7,7 +7,9 @@ A reading game for the terminal. Read a page against the clock while a floater d
     tmp/main --page 4            # begin at a page of your choice, and not at the bookmark
     tmp/main --verse poem.txt    # keep the file's lines
 
-It needs a window of at least 72 by 21. Words are split only at spaces, so speeds mean little for text that's written without them, such as Chinese, Japanese or Thai.
+It needs a window of at least 72 by 21. Words are split only at spaces, so speeds mean little for text that's written without them, such as Chinese, Japanese or Thai. Right-to-left scripts, such as Hebrew and Arabic, are set from left to right. The file has to be UTF-8, or UTF-16 with a byte-order mark: in an older encoding, letters that aren't ASCII show as �. The text can't come from standard input.
+
+E-books and web pages have invisible marks, and the text is set as if these weren't there: the soft hyphen (U+00AD), the joiners U+2060 and U+FEFF, and the direction marks U+061C, U+200E, U+200F, U+202A to U+202E and U+2066 to U+2069. A zero-width space (U+200B) does separate words.
 
 ## How to play
 Rest on the underlined word until the bar below it fills, and then move on. If the bar shows `~`, a speck covers a letter. If it shows `×`, you've run ahead and have to go back.
@@ -67,7 +69,7 @@ These are proved for any text and any way of playing, within the limits that fol
 3. **Specks.** A speck only coasts, slows by its own drag and sinks steadily, until your eye moves. Then it's pushed the way that your eye mostly went, never out of proportion to the movement, and it never jumps. During play, your eye moves only for a key, and the clock only for its timer. In a pause, everything stands still.
 4. **Still text.** No tick, eye movement or pause moves a word on the page. While you read, the game asks for the page to be drawn in the same place, however the window changes, and pauses if it no longer fits. That the text then stays still on the screen is only tested.
 5. **What you see.** Specks are drawn over the words, on just the cells where they would hold a word up. Only the word that's due is underlined, and its bar shows `~` only when it's covered. The page is drawn when the clock is running, and at no other time.
-6. **The whole file.** With `--verse` or without it, the pages have every visible character of the text, once and in order. Decoding changes nothing in a UTF-8 text. Words never overlap or reach into a margin. A page is the same however you reach it, and can always be finished. How the characters are split into words is only tested.
+6. **The whole file.** With `--verse` or without it, the pages have every visible character of the text, once and in order. Decoding takes the invisible marks that are listed above out of any file, and changes nothing else in a UTF-8 text. Words never overlap or reach into a margin. A page is the same however you reach it, and can always be finished. How the characters are split into words is only tested.
 7. **Speed.** A speed is words over the time on the clock, rounded down. The status line uses only this page's words and time. The time behind a speck counts just the ticks that you spent on the word that's due while it was covered. That the clock keeps up with its timer is only tested.
 8. **The total.** It has each page that you've finished in this sitting once, by its latest finished try. Nothing else changes it: not a restart, an unfinished try, turning the page or opening one from the list.
 9. **Bests.** Only a finished try can set a best. A save locks the record, reads it, and gives each page the fastest of its best there and your new finishes, so it loses, lowers and makes up none. A record that's found damaged is moved aside before anything is written. A finish that isn't saved waits for the next save, but only until you leave. That a finish does get saved, and then outlasts other games, a kill or a power cut, is only tested.

@@ -52,3 +52,6 @@ play("a letter with endless accents", ("e" + "\u0301" * MEGABYTE + " next").enco
 play("far into a long poem", prose * (64 * MEGABYTE // len(prose)), "--verse", "--page", "300000")
 play("verse with no line end", b"word " * (64 * MEGABYTE // 5), "--verse", "--page", "10000")
 play("two lines of verse far apart", b"near" + b"\r\n" * (32 * MEGABYTE) + b"far", "--verse")
+play("a long book full of marks", "hy\u00adphen\u2060ation ".encode() * (4 * MEGABYTE))
+play("a word after endless marks", "\u200e".encode() * (21 * MEGABYTE) + b"far")
+play("endless drawn-out words", ("\u0e02" + "\u0e33" * 50 + " ").encode() * (MEGABYTE // 4))
