@@ -62,30 +62,31 @@ They're in the folder `speck` under `$XDG_STATE_HOME`, or under `~/.local/state`
 - A record that can't be read is left alone, and you can play on. The card before a page says that bests may be missing, until the record can be read again.
 
 ## What's proved
-These are proved for any text and any way of playing, within the limits that follow the list. The first ten have the numbers of their rules in NOTES.md.
+These are proved for any text and any way of playing, within the limits that follow the list. The first eleven have the numbers of their rules in NOTES.md.
 
 1. **Order.** Words count one at a time and in order. You lose none unless you restart the page, and you can't turn a page until you've read all of it. The list is never open during play or a pause.
 2. **Time.** A word counts exactly when you've rested on it long enough, without a break and with no letter covered. That's 3 ticks of 40 ms, and one more for every two columns. No way of playing gets a word for less.
-3. **Specks.** A speck only coasts, slows by its own drag and sinks steadily, until your eye moves. Then it's pushed the way that your eye mostly went, never out of proportion to the movement, and it never jumps. During play, your eye moves only for a key, and the clock only for its timer. In a pause, everything stands still.
-4. **Still text.** No tick, eye movement or pause moves a word on the page. While you read, the game asks for the page to be drawn in the same place, however the window changes, and pauses if it no longer fits. That the text then stays still on the screen is only tested.
+3. **Specks.** A speck only coasts, slows by its own drag and sinks steadily, until your eye moves. Then it's pushed the way that your eye mostly went, never out of proportion to the movement, and it never jumps. During play, your eye moves only for a key, and the clock only for its timer. In a pause, everything stands still. No tick counts while the game knows that the terminal is stalled, though noticing a stall is only tested.
+4. **Still text.** No tick, eye movement or pause moves a word on the page, and no letter is put past its word's columns. While you read, the game asks for the page to be drawn in the same place, however the window changes, and pauses if it no longer fits. That the text then stays still on the screen is only tested.
 5. **What you see.** Specks are drawn over the words, on just the cells where they would hold a word up. Only the word that's due is underlined, and its bar shows `~` only when it's covered. The page is drawn when the clock is running, and at no other time.
 6. **The whole file.** With `--verse` or without it, the pages have every visible character of the text, once and in order. Decoding takes the invisible marks that are listed above out of any file, and changes nothing else in a UTF-8 text. Words never overlap or reach into a margin. A page is the same however you reach it, and can always be finished. How the characters are split into words is only tested.
 7. **Speed.** A speed is words over the time on the clock, rounded down. The status line uses only this page's words and time. The time behind a speck counts just the ticks that you spent on the word that's due while it was covered. That the clock keeps up with its timer is only tested.
 8. **The total.** It has each page that you've finished in this sitting once, by its latest finished try. Nothing else changes it: not a restart, an unfinished try, turning the page or opening one from the list.
 9. **Bests.** Only a finished try can set a best. A save locks the record, reads it, and gives each page the fastest of its best there and your new finishes, so it loses, lowers and makes up none. A record that's found damaged is moved aside before anything is written. A finish that isn't saved waits for the next save, but only until you leave. That a finish does get saved, and then outlasts other games, a kill or a power cut, is only tested.
 10. **Verse.** With `--verse`, words from two lines of your file never share a line on the page. The option alone turns verse on, and it lasts for the whole sitting.
-11. **The bookmark.** Adding a finish to a record moves its bookmark as described above. Which bookmark is then saved and printed is only tested.
-12. **The list.** A list made from a record has just its finished pages and its bookmark's page, in order. The selection starts on the open page, or else on the bookmark's. It stops at the ends and stays in view.
+11. **Warnings.** Reading the record for a card or a save notes whether that failed, and raises a warning if it's damaged. That warning stays until the game takes it as seen, which it never does while it knows that the terminal is stalled. That it's on the first card that you see, in this sitting or a later one, is only tested.
+12. **The bookmark.** Adding a finish to a record moves its bookmark as described above. Which bookmark is then saved and printed is only tested.
+13. **The list.** A list made from a record has just its finished pages and its bookmark's page, in order. The selection starts on the open page, or else on the bookmark's. It stops at the ends and stays in view.
 
 ### Where the proofs stop
 - They don't rule out a crash, or the game refusing a file or a page that it should open.
 - They end where the game asks for something to be drawn, read or written. They trust the terminal library, extra/term_ui, to deliver keys and ticks. They don't say what finally shows on the screen or is on the disk.
 - "Covered" goes by the specks' shapes as the code has them, in `Speck.covers`.
-- A character is "visible" if Unicode's tables give it a width, and it isn't a space or a control character. That leaves out accents and vowel marks that sit on another letter.
+- A character is "visible" if Unicode's tables give it a width, and it isn't a space or a control character. That leaves out accents and vowel marks that sit on another letter. The soft hyphen doesn't count either, and the list of invisible marks is as the code has it, in `is_mark`.
 
 ## What's only tested
 - Where one word ends and the next begins, how wide it is, and where lines and pages break, apart from the rule on verse above. That includes a line of verse starting at the left edge, and a blank one taking no room.
-- That each letter keeps its accents and vowel marks.
+- That each letter keeps its accents and vowel marks, and that the invisible marks are just those listed above.
 - That the game opens the file that you name, at `--page N` or the bookmark, and how UTF-16 and damaged text files are decoded.
 - Which files and pages are refused, and the number in "the text ends on page N".
 - Where a record is kept, that `--verse` has its own, that a record reads back, that damage is noticed and its bytes are kept, and that the lock is held to the end of a save.
@@ -96,8 +97,9 @@ These are proved for any text and any way of playing, within the limits that fol
 - The finished screen: each word's letters, colors and bar against the rules, and the numbers on the status line, the results card and the lines that are printed on leaving.
 - That the remark on the results fits that try's speed.
 - That the window shows each cell that was drawn, in its place and with nothing else, in windows of many sizes and through glances, hidden words, pauses and resizes.
-- That a word of any letters, however drawn out, is shown whole and shifts nothing after it. An emoji of more than 16 characters may be cut short.
+- That a word of any letters, however drawn out, shifts nothing after it, and shows each character that takes a column. A word of more than 16 characters that has an emoji is only tested not to shift anything.
 - That each letter stays in its column on a terminal that has other widths for some of them.
+- That at most 2 seconds of a stall count, and that play then goes on.
 - That sharp glances beat both waiting and lingering, on each page of the essay.
 - That very large and odd files open in the built program.
 
