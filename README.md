@@ -74,7 +74,7 @@ These are proved for any text and any way of playing, within the limits that fol
 8. **The total.** It has each page that you've finished in this sitting once, by its latest finished try. Nothing else changes it: not a restart, an unfinished try, turning the page or opening one from the list.
 9. **Bests.** Only a finished try can set a best. A save locks the record, reads it, and gives each page the fastest of its best there and your new finishes, so it loses, lowers and makes up none. A record that's found damaged is moved aside before anything is written. A finish that isn't saved waits for the next save, but only until you leave. That a finish does get saved, and then outlasts other games, a kill or a power cut, is only tested.
 10. **Verse.** With `--verse`, words from two lines of your file never share a line on the page. The option alone turns verse on, and it lasts for the whole sitting.
-11. **Warnings.** Reading the record for a card or a save notes whether that failed, and raises a warning if it's damaged. That warning stays until the game takes it as seen, which it never does while it knows that the terminal is stalled. That it's on the first card that you see, in this sitting or a later one, is only tested.
+11. **Warnings.** When the game catches up with its record, it notes whether that can be read, and raises a warning if it's damaged. That warning stays until the game takes it as seen, which it never does while it knows that the terminal is stalled. That it's on the first card that you see, in this sitting or a later one, is only tested.
 12. **The bookmark.** Adding a finish to a record moves its bookmark as described above. Which bookmark is then saved and printed is only tested.
 13. **The list.** A list made from a record has just its finished pages and its bookmark's page, in order. The selection starts on the open page, or else on the bookmark's. It stops at the ends and stays in view.
 

@@ -95,6 +95,8 @@ pub fn Progress.best(self, page: PageNumber) -> Size? { @record().bests.get(page
 // Catches up with other games, and with any damage that they found and didn't get to report. A
 // record that's damaged or can't be read is left where it is.
 pub fn Progress.refresh(edit self) {
+  claim Progress.read called
+
   _ = @read() catch _ {}
   if @file.has_unreported_damage() catch _ { false } { @damage_warning = :unseen }
 }
