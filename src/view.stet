@@ -80,7 +80,7 @@ pub fn show(edit app: App, is_stalled: Bool) {
   }
 
   // A warning counts as seen only while its card is in the window.
-  claim before Progress.note_damage_seen(_) { last App.shows_card returned true }
+  claim before Progress.note_damage_seen(_) { last App.shows_new_warning returned true }
 
   // `draw` has the whole window to itself.
   claim never uses ui.View except [ui.intercept_keys, ui.every, ui.quit, ui.with_size, draw]
@@ -89,6 +89,9 @@ pub fn show(edit app: App, is_stalled: Bool) {
 
   ui.intercept_keys(event => {
     claim press.calls.size <= 1
+
+    // A quick key may come before the timer that waits for a warning to be seen.
+    if app.shows_new_warning() and not is_stalled { app.progress.note_damage_seen() }
 
     :key(key, :plain) = event else return false
     lower: Key = if key is :char(char) { :char(char.lower_ascii()) } else { key }
@@ -104,15 +107,16 @@ pub fn show(edit app: App, is_stalled: Bool) {
   ui.with_size((columns, rows) => draw(edit app, columns, rows))
 
   // A timer can't fire until the frame that started it has been sent.
-  if app.progress.damage_warning == :unseen and app.shows_card() {
+  if app.shows_new_warning() {
     period = if is_stalled { tick_time } else { 1ms }
     if ui.every("seen", period) and not is_stalled { app.progress.note_damage_seen() }
   }
 }
 
-// Whether the window has the card before a page, or its results.
-fn App.shows_card(self) -> Bool {
-  @game.phase is :ready | :scored and @list is none and not @is_cut_off
+// A warning of damage is on the card before a page, and on its results.
+fn App.shows_new_warning(self) -> Bool {
+  is_at_card = @game.phase is :ready | :scored and @list is none and not @is_cut_off
+  is_at_card and @progress.damage_warning == :unseen
 }
 
 // The stage is centered between pages. While a page is being read it stays where it is, whatever

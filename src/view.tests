@@ -1,6 +1,8 @@
 // A Session runs the view with no terminal.
+import codec
 import file_details
 import io
+import sha256
 import system { FakeDisk, FakeEnv, FakeLog }
 import unicode
 import ./patience
@@ -713,6 +715,16 @@ test "the first card after any damage says so, and a later sitting doesn't" (
     player.wait(1)
     expect damaged.keys().all(kept => Fs.files.values().count(file => file == kept) == 1)
   }
+}
+
+test "a key counts a warning as seen at once, unless its card is out of sight" {
+  rows = each(stage.rows, stage.rows - 1)
+  Fs.files["state/speck/{codec.hex(sha256.sha256("a"))}"] = []
+  var player = Player.sit_down(rows)
+  _ = player.screen()
+  player.press("q")
+  player = Player.sit_down(stage.rows)
+  expect player.screen().contains(damage_warning) == (rows < stage.rows)
 }
 
 type Obstacle =
