@@ -47,7 +47,7 @@ None.
 - A text has one record for `--verse` and another for when it's refilled, even if its pages are the same either way. A sitting reads and changes only its own, and neither makes a later sitting use the option.
 - The record is read again for each card, list and finish, and on leaving, so they show what other games have saved. A card that comes back after the list or a small window isn't a new one. If it can't be read, they go by what was read last.
 - A record can't be read if a file is in its folder's place, if it or its folder is a link that leads nowhere, or if neither `XDG_STATE_HOME` nor `HOME` is set. A broken link above that folder is out of the game's reach, and looks like no record.
-- A damaged record counts as a new one whenever it's read, and the card or the results then say so, until the clock is next started. It's moved aside when a game takes over the terminal and when a page is finished.
+- A damaged record counts as a new one whenever it's read, and the card or the results then say so, until the clock is next started. It's moved aside when a game takes over the terminal and when a page is finished, so damage that a card finds in between is reported again then.
 - A warning has been seen once the terminal has taken its card or a key is pressed at it, however briefly the card stays. Until then, every game of that text gives it.
 - If a record is damaged or deleted while a game is open, that game doesn't put back the bests that it had read. The text starts afresh, with just the finishes that hadn't been saved.
 - A damaged record that can't be moved stays where it is, nothing is saved over it, and each card says that it was damaged.

@@ -658,6 +658,7 @@ fn Player.sit_down(rows: Int) -> Player {
   var player = Player { app: app_of("a"), session: ui.Session.new((stage.columns, rows)) }
   player.app.progress.refresh()
   player.app.check_for_damage()
+  _ = player.screen()
   player
 }
 
@@ -721,7 +722,6 @@ test "a key counts a warning as seen at once, unless its card is out of sight" {
   rows = each(stage.rows, stage.rows - 1)
   Fs.files["state/speck/{codec.hex(sha256.sha256("a"))}"] = []
   var player = Player.sit_down(rows)
-  _ = player.screen()
   player.press("q")
   player = Player.sit_down(stage.rows)
   expect player.screen().contains(damage_warning) == (rows < stage.rows)
