@@ -123,6 +123,7 @@ fn App.shows_new_warning(self) -> Bool {
 // happens to the window, and the clock stops if it no longer fits.
 fn draw(edit app: App, window_columns: Size, window_rows: Size) {
   claim app.game.reading == (old app).game.reading
+  claim if (old app).game.phase != :playing { app.game.phase == (old app).game.phase }
   claim if (old app).game.phase is :playing | :paused { app.origin == (old app).origin }
   claim if app.game.phase == :playing {
     last steady.show(column, row, _) returned _ and (column, row) == app.origin
