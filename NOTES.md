@@ -45,7 +45,7 @@ None.
 - The remark on the results goes by that try's speed, and changes at 60, 90, 120 and 150 words a minute.
 - A text's contents are its bytes, so the same words in another encoding have another record. A text with invisible marks keeps its bookmark and bests by their page numbers, even if its pages broke elsewhere when they were saved.
 - A text has one record for `--verse` and another for when it's refilled, even if its pages are the same either way. A sitting reads and changes only its own, and neither makes a later sitting use the option.
-- The record is read again for each card, list and finish, and on leaving, so they show what other games have saved. A card that comes back after the list or a small window isn't a new one. If it can't be read, they go by what was read last.
+- The record is read again for each card, list and finish, and on leaving, so they show what other games have saved. If it can't be read, they go by what was read last. A card that comes back after the list or a small window isn't a new one.
 - A record can't be read if a file is in its folder's place, if it or its folder is a link that leads nowhere, or if neither `XDG_STATE_HOME` nor `HOME` is set. A broken link above that folder is out of the game's reach, and looks like no record.
 - A damaged record counts as a new one whenever it's read, and the card or the results then say so, until the clock is next started. It's moved aside when a game takes over the terminal and when a page is finished, so damage that a card finds in between is reported again then.
 - A warning has been seen once the terminal has taken its card or a key is pressed at it, however briefly the card stays. Until then, every game of that text gives it.
