@@ -1,6 +1,9 @@
 // These tests run whole games, one after another and side by side, on a simulated machine.
 import codec
+import file_details
+import io
 import sha256
+import system
 import extra/tui
 import server/scenarios {
   HostProcess, main_host, remove_file, run_command, start_command, wait, write_file,
@@ -26,10 +29,11 @@ fn with_eight(story: fn()) {
 // `seen` is how much of the program's output the terminal has been given.
 type Sitting { process: HostProcess, terminal: tui.Pane, seen: Size = 0 }
 
-fn Sitting.new(arguments: Str) -> Sitting {
+fn Sitting.new(arguments: Str, columns: Size = 80, rows: Size = 24) -> Sitting {
   process = start_command(arguments, has_terminal: true)
+  if (columns, rows) != (80, 24) { process.resize(columns, rows) }
   wait(1s)
-  Sitting { process, terminal: tui.Pane.new(80, 24, 0) }
+  Sitting { process, terminal: tui.Pane.new(columns, rows, 0) }
 }
 
 fn Sitting.screen(edit self) -> Text {
@@ -242,12 +246,10 @@ test "damage that's found in a window too small for a card is reported by the ne
     cut = whole[..whole.size - 1]
     write_file(path, cut)
 
-    process = start_command("eight.txt", has_terminal: true)
-    process.resize(80, 20)
-    wait(1s)
-    var small = Sitting { process, terminal: tui.Pane.new(80, 20, 0) }
-    expect small.shows("Enlarge the window") and not process.terminal_output().contains("damaged")
-    if is_killed { process.signal(:kill) } else { _ = small.quit() }
+    var small = Sitting("eight.txt", rows: 20)
+    expect small.shows("Enlarge the window")
+    expect not small.process.terminal_output().contains("damaged")
+    if is_killed { small.process.signal(:kill) } else { _ = small.quit() }
 
     var next = Sitting("eight.txt")
     expect next.shows("Page 1") and next.has_line(damage_warning) and not next.shows("best")
@@ -270,7 +272,7 @@ test "the card warns of a record that can't be read, until it can be" with scena
     main_host().edit_disk(disk => disk.folders[record.key] = true)
 
     var next = Sitting("eight.txt")
-    expect next.has_line("The record can't be read, so bests may be missing.")
+    expect next.has_line(unreadable_warning)
     expect next.shows("Page 1") and not next.shows("damaged") and records().is_empty()
 
     main_host().edit_disk(disk => _ = disk.folders.swap_remove(record.key))
@@ -278,6 +280,118 @@ test "the card warns of a record that can't be read, until it can be" with scena
     next.press("l{up}\r")
     expect next.shows("Page 1") and next.has_line("Your best: {speed} a minute")
     expect not next.shows("The record")
+  })
+}
+
+const unreadable_warning = "The record can't be read, so bests may be missing."
+
+test "with --page, the first card has the best or the warning before any key is pressed"
+    with scenarios {
+  with_eight(() => {
+    var first = Sitting("eight.txt")
+    speed = first.finish()
+    _ = first.quit()
+
+    var second = Sitting("eight.txt --page 1")
+    expect second.has_line("Your best: {speed} a minute")
+    _ = second.quit()
+
+    path = records().keys()[0]
+    remove_file(path)
+    main_host().edit_disk(disk => disk.folders[path] = true)
+    var third = Sitting("eight.txt --page 2")
+    expect third.has_line(unreadable_warning)
+  })
+}
+
+test "damage that only the list has found is left for the next game's card" with scenarios {
+  with_eight(() => {
+    (path, whole) = play_first_page()
+    var first = Sitting("eight.txt")
+    write_file(path, whole[..whole.size - 1])
+    _ = Sitting("eight.txt", rows: 20).quit()
+    expect first.list()[0] == "0 of 2 pages finished"
+    wait(1s)
+    _ = first.quit()
+
+    var next = Sitting("eight.txt")
+    expect next.shows("Page 1") and next.has_line(damage_warning)
+  })
+}
+
+test "the instructions and both warnings fit on a card in the smallest window" with scenarios {
+  with_eight(() => {
+    (path, whole) = play_first_page()
+    write_file(path, whole[..whole.size - 1])
+    _ = Sitting("eight.txt", rows: 20).quit()
+    main_host().edit_disk(disk => disk.folders[path] = true)
+
+    var next = Sitting("eight.txt", columns: 72, rows: 21)
+    screen = next.screen().replace("▓", " ")
+    expect screen.lines().map(line => line.trim()).filter(line => not line.is_empty())[1..] == [
+      "The Speck in Your Eye",
+      "Rest on each word until its bar fills, then press Space.",
+      "A floater follows your gaze, and hides what you need.",
+      "Glance at a margin with W, A, S or D to fling it away,",
+      "and snap back with Space before it catches up.",
+      "The farther the margin, the harder the fling.",
+      damage_warning,
+      unreadable_warning,
+      "Press Space to start the clock",
+      "Space start   L list   Q quit",
+    ]
+  })
+}
+
+test "long texts that differ only in their last byte have a record each" with scenarios {
+  with_eight(() => {
+    lines = "a\n\n".repeat(30_000)
+    write_file("first.txt", "{lines}a")
+    write_file("second.txt", "{lines}b")
+    var played = Sitting("first.txt")
+    _ = played.finish()
+    _ = played.quit()
+
+    var second = Sitting("second.txt")
+    expect second.shows("Page 1") and second.list()[0] == "0 of 4286 pages finished"
+
+    var first = Sitting("first.txt")
+    expect first.shows("Page 2")
+  })
+}
+
+test "a record that's deleted during a sitting starts afresh, with no warning" with scenarios {
+  with_eight(() => {
+    var sitting = Sitting("eight.txt")
+    _ = sitting.finish()
+    remove_file(records().keys()[0])
+    sitting.press("\r")
+    expect sitting.shows("Press Space") and not sitting.shows("The record")
+
+    sitting.press(" ")
+    wait(1s)
+    expect sitting.list() == ["1 of 2 pages finished", "Page 1 bookmark", "> Page 2 375 a minute"]
+  })
+}
+
+test "a record that's a symbolic link isn't saved over" with scenarios {
+  with_eight(() => {
+    (path, whole) = play_first_page()
+    link = system.any_path(path)
+    main_host().run_function(() => {
+      io.rename(link, "state/speck/moved")
+      file_details.make_symlink("moved", link)
+    })
+
+    var sitting = Sitting("eight.txt --page 2")
+    _ = sitting.finish()
+    expect sitting.has_line("Not saved")
+    _ = sitting.quit()
+    expect sitting.process.stderr().starts_with("speck: the record wasn't saved: ")
+    main_host().run_function(() => {
+      expect file_details.link_target(link) == "moved".bytes
+      expect io.read(link) == whole and io.read("state/speck/moved") == whole
+    })
   })
 }
 
