@@ -34,17 +34,24 @@ claim never uses files except [
   files.read,
   RecordFile.write,
   RecordFile.set_aside,
-  RecordFile.mark_reported,
+  RecordFile.mark_damage_seen,
   record_file.lock,
 ]
 
 claim never uses RecordFile.write except [Progress.save]
-claim never uses RecordFile.set_aside except [Progress.load]
+claim never uses RecordFile.set_aside except [Progress.reread_and_set_aside_damage]
 claim never uses Progress.add except [view.show]
 
-// Damage counts as reported only once the view has shown it, or newer damage stands for it.
-claim never uses RecordFile.mark_reported except [Progress.note_damage_seen, RecordFile.set_aside]
-claim never uses Progress.note_damage_seen except [view.show]
+// Any read that finds damage raises the warning.
+claim never uses RecordFile.read except [Progress.read_and_warn]
+
+// Damage counts as seen only once the view has shown it, or newer damage stands for it.
+claim never uses RecordFile.mark_damage_seen except [
+  Progress.mark_damage_seen,
+  RecordFile.set_aside,
+]
+
+claim never uses Progress.mark_damage_seen except [view.show]
 
 // Nothing but the view puts anything in the window.
 claim never uses ui.View except [view.show, ui.run]
@@ -62,8 +69,7 @@ const time_to_stop = 5s
 fn run_on_screen(edit app: App) -> ui.Ending {
   options = ui.Options { uses_mouse: false, uses_alt: false }
   (ending, received) = terminal.full_screen(time_to_stop, screen => with ScreenIo = screen.io() {
-    // This waits until now, so that a game that can't start moves nothing.
-    app.check_for_damage()
+    app.start_sitting()
     with Backlog = Frames {}, ScreenIo = WatchedScreen {} {
       ui.run(edit app, options, (edit draft, edit provider) => with ui.View = edit provider {
         view.show(edit draft, is_stalled: not Backlog.is_empty())
@@ -92,19 +98,17 @@ fn open(options: Options) -> App {
   bytes = if options.file is some(file) { io.read(file.path()) } else { copy sample }
   layout: Layout = if options.verse { :verse } else { :prose }
   var progress = Progress.new(RecordFile.of(bytes, layout))
-  progress.refresh()
   if options.page is some(page) { return App.new(open_game(bytes, page, layout), progress) }
 
   // The bookmark may be past the end, if another version of the game set the text in more pages.
-  game = open_game(bytes, progress.saved.bookmark, layout) catch _ { open_game(bytes, 1, layout) }
+  game = open_game(bytes, progress.read_bookmark(), layout) catch _ { open_game(bytes, 1, layout) }
   App.new(game, progress)
 }
 
 fn say_goodbye(game: Game, take progress: Progress) {
   if stage.summary(game.total()) is some(summary) { Console.print("You read {summary}.") }
   if progress.has_saved {
-    progress.refresh()
-    Console.print("Your bookmark is at page {progress.saved.bookmark} of {game.count_pages()}.")
+    Console.print("Your bookmark is at page {progress.read_bookmark()} of {game.count_pages()}.")
   }
 
   if progress.failure is some(reason) { io.print_error("speck: the record wasn't saved: {reason}") }

@@ -8,8 +8,7 @@ with Env = FakeEnv { vars: Map.of_pairs([("XDG_STATE_HOME", "state")]), argument
 
 fn open() -> Progress {
   var progress = Progress.new(RecordFile.of("a text of six pages"))
-  progress.refresh()
-  progress.check_for_damage()
+  progress.start_sitting()
   progress
 }
 
@@ -110,7 +109,7 @@ test "each damaged record is moved aside under a name of its own" {
     Fs.files[path] = copy damaged.bytes
     var progress = open()
     expect progress.damage_warning == :unseen and progress.record() == Record.new()
-    progress.note_damage_seen()
+    progress.mark_damage_seen()
     expect open().damage_warning == :absent
   }
 
@@ -125,7 +124,7 @@ test "a record that's damaged during a sitting is moved aside by the next save" 
   progress.finish(1, 50)
   expect progress.damage_warning == :unseen
   expect progress.best_before is none and progress.failure is none
-  progress.note_damage_seen()
+  progress.mark_damage_seen()
   expect open().best(1) == 50 and Fs.files["{path}.damaged-1"] == "damaged".bytes
 }
 

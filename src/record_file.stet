@@ -46,24 +46,24 @@ fn refuse_broken_link(path: Path) {
 // The file has the old record or the new one, however the game ends.
 pub fn RecordFile.write(self, record: Record) { io.save(@path(), @encode(record)) }
 
-// A damaged record has this name until the player has been told, so that any later game can tell.
-fn RecordFile.unreported_path(self) -> Path { "{folder()}/{@name}.damaged" }
+// A damaged record has this name until its warning has been seen. See progress.DamageWarning.
+fn RecordFile.unseen_path(self) -> Path { "{folder()}/{@name}.damaged" }
 
-pub fn RecordFile.has_unreported_damage(self) -> Bool { io.exists(@unreported_path()) }
+pub fn RecordFile.has_unseen_damage(self) -> Bool { io.exists(@unseen_path()) }
 
-// Moves the record out of the way. One warning will do for it and for any that's still unreported.
+// Moves the record out of the way. One warning will do for it and for any that's still unseen.
 pub fn RecordFile.set_aside(self) {
-  @mark_reported()
-  io.rename_new(@path(), @unreported_path())
+  @mark_damage_seen()
+  io.rename_new(@path(), @unseen_path())
 }
 
-// Gives an unreported record the first number that's free, so no earlier one is erased.
-pub fn RecordFile.mark_reported(self) {
+// Gives the record that was set aside the first number that's free, so no earlier one is erased.
+pub fn RecordFile.mark_damage_seen(self) {
   var number = 1
-  while @has_unreported_damage() {
+  while @has_unseen_damage() {
     // It's missing if another game has just done this.
     numbered: Path = "{folder()}/{@name}.damaged-{number}"
-    io.rename_new(@unreported_path(), numbered) catch io.Error { reason: :exists | :missing, .. } {}
+    io.rename_new(@unseen_path(), numbered) catch io.Error { reason: :exists | :missing, .. } {}
     number += 1
   }
 }

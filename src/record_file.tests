@@ -42,7 +42,7 @@ test "verse has a record of its own, beside the text's other one" {
   expect prose.read() == sample() and verse.decode(prose.encode(sample())) is none
 
   verse.set_aside()
-  verse.mark_reported()
+  verse.mark_damage_seen()
   expect Fs.files.keys().sorted()
     == ["/home/me/.local/state/speck/{name}", "/home/me/.local/state/speck/{name}.verse.damaged-1"]
 }

@@ -84,7 +84,7 @@ fn before_page(game: Game, progress: Progress) -> List<Line> {
   var lines = if game.page_number == game.first_page { instructions() } else { next_up(game) }
   if progress.best(game.page_number) is some(best) { lines.append([your_best(best), :blank]) }
   lines.append(damage_notice(progress))
-  if progress.is_unreadable {
+  if progress.last_read == :unreadable {
     lines.append([:warning("The record can't be read, so bests may be missing."), :blank])
   }
 

@@ -37,7 +37,7 @@ pub type App {
 
 pub fn App.new(take game: Game, take progress: Progress) -> App { App { game, progress } }
 
-pub fn App.check_for_damage(edit self) { @progress.check_for_damage() }
+pub fn App.start_sitting(edit self) { @progress.start_sitting() }
 
 // This runs again after every key, timer or resize. `is_stalled` means that the terminal has yet to
 // take an earlier frame, so the player can't see what happens now.
@@ -55,7 +55,7 @@ pub fn show(edit app: App, is_stalled: Bool) {
 
   // While the terminal is stalled, no time passes and no warning is seen.
   claim if is_stalled {
-    Game.tick never called and Progress.note_damage_seen never called
+    Game.tick never called and Progress.mark_damage_seen never called
   }
 
   // The tick that finishes a page puts that try in the record, and nothing else adds to it.
@@ -80,7 +80,7 @@ pub fn show(edit app: App, is_stalled: Bool) {
   }
 
   // A warning counts as seen only while its card is in the window.
-  claim before Progress.note_damage_seen(_) { last App.shows_new_warning returned true }
+  claim before Progress.mark_damage_seen(_) { last App.shows_new_warning returned true }
 
   // `draw` has the whole window to itself.
   claim never uses ui.View except [ui.intercept_keys, ui.every, ui.quit, ui.with_size, draw]
@@ -91,7 +91,7 @@ pub fn show(edit app: App, is_stalled: Bool) {
     claim press.calls.size <= 1
 
     // A quick key may come before the timer that waits for a warning to be seen.
-    if app.shows_new_warning() and not is_stalled { app.progress.note_damage_seen() }
+    if app.shows_new_warning() and not is_stalled { app.progress.mark_damage_seen() }
 
     :key(key, :plain) = event else return false
     lower: Key = if key is :char(char) { :char(char.lower_ascii()) } else { key }
@@ -109,7 +109,7 @@ pub fn show(edit app: App, is_stalled: Bool) {
   // A timer can't fire until the frame that started it has been sent.
   if app.shows_new_warning() {
     period = if is_stalled { tick_time } else { 1ms }
-    if ui.every("seen", period) and not is_stalled { app.progress.note_damage_seen() }
+    if ui.every("seen", period) and not is_stalled { app.progress.mark_damage_seen() }
   }
 }
 
@@ -212,13 +212,13 @@ fn press(edit app: App, key: Key) {
   if app.game.phase == :playing { app.progress.dismiss_damage() }
 
   // The card has the best that any game has saved by now.
-  if app.game.phase == :ready { app.progress.refresh() }
+  if app.game.phase == :ready { app.progress.catch_up_and_warn() }
 }
 
 fn open_list(edit app: App) {
   proved require app.game.phase is :ready | :scored
 
-  app.progress.refresh()
+  app.progress.catch_up_and_warn()
   app.list = PageList.new(app.progress.record(), app.game.count_pages(), app.game.page_number)
 }
 
@@ -233,7 +233,7 @@ fn press_in_list(edit app: App, key: Key) {
       // The page may be gone, if another version of the game set the text in more pages.
       app.game.open_page(list.selected_page()) catch _ { return }
       app.list = none
-      app.progress.refresh()
+      app.progress.catch_up_and_warn()
     }
     :escape | :char('l') => app.list = none
     :char('q') => ui.quit()

@@ -656,8 +656,7 @@ fn Player.is_at_card(edit self) -> Bool { @screen().contains("L list") }
 // Starts a sitting on a text of one short word, as main does.
 fn Player.sit_down(rows: Int) -> Player {
   var player = Player { app: app_of("a"), session: ui.Session.new((stage.columns, rows)) }
-  player.app.progress.refresh()
-  player.app.check_for_damage()
+  player.app.start_sitting()
   _ = player.screen()
   player
 }
@@ -783,7 +782,7 @@ test "a card warns just when the record can't be read, whatever is in the way" {
     match way {
       :new_sitting => {
         player = Player.new(text)
-        player.app.progress.refresh()
+        player.app.start_sitting()
       }
       :restart => player.press("r")
       :turn_page => player.press("\r")
