@@ -8,6 +8,13 @@ import ./speck { Kind }
 // The clock runs, and the words can be seen, only while `playing`.
 pub type Phase = ready | playing | paused | scored
 
+// The card before a page is up, or the results after it.
+pub fn Phase.is_between_pages(self) -> Bool {
+  claim result == (self is not :playing | :paused)
+
+  self is :ready | :scored
+}
+
 // `first_page` is the one that the sitting opened at. `latest_tries` has the latest finished try at
 // each page that has one.
 pub type Game {

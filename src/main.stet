@@ -55,7 +55,10 @@ claim never uses Progress.mark_damage_seen except [view.show]
 
 // Nothing but the view puts anything in the window.
 claim never uses ui.View except [view.show, ui.run]
-claim before view.draw(_, _, _) inside ui.with_size { view.draw never called }
+
+claim before view.draw(_) inside ui.with_size {
+  view.place_or_pause returned _ and view.draw never called
+}
 
 // The view acts on a key only while it handles one from the terminal.
 claim before view.press(_, _) inside ui.intercept_keys { true }

@@ -33,7 +33,7 @@ pub type App {
   is_cut_off: Bool = false,
 }
   // The list never hides a page that's being read.
-  claim @list is none or @game.phase is :ready | :scored
+  claim @list is none or @game.phase.is_between_pages()
 
 pub fn App.new(take game: Game, take progress: Progress) -> App { App { game, progress } }
 
@@ -75,12 +75,12 @@ pub fn show(edit app: App, is_stalled: Bool) {
   }
 
   claim if app.game.phase is :playing | :paused { app.origin == (old app).origin }
-  claim before draw(shown, _, _) {
+  claim before draw(shown) {
     if shown.game.phase == :playing { shown.origin == (old app).origin }
   }
 
   // A warning counts as seen only while its card is in the window.
-  claim before Progress.mark_damage_seen(_) { last App.shows_new_warning returned true }
+  claim before Progress.mark_damage_seen(_) { last App.shows_unseen_warning returned true }
 
   // `draw` has the whole window to itself.
   claim never uses ui.View except [ui.intercept_keys, ui.every, ui.quit, ui.with_size, draw]
@@ -90,41 +90,93 @@ pub fn show(edit app: App, is_stalled: Bool) {
   ui.intercept_keys(event => {
     claim press.calls.size <= 1
 
-    // A quick key may come before the timer that waits for a warning to be seen.
-    if app.shows_new_warning() and not is_stalled { app.progress.mark_damage_seen() }
-
-    :key(key, :plain) = event else return false
-    lower: Key = if key is :char(char) { :char(char.lower_ascii()) } else { key }
-    if not app.is_cut_off or is_on_notice(lower, app.game.phase) { press(edit app, lower) }
-    true
+    take_key(edit app, event, is_stalled)
   })
 
+  run_clock(edit app, is_stalled)
+  ui.with_size((columns, rows) => {
+    place_or_pause(edit app, columns, rows)
+    draw(app)
+  })
+
+  time_warning(edit app, is_stalled)
+}
+
+// Returns false for anything but a plain key, which leaves Ctrl-C and the like to term_ui.
+fn take_key(edit app: App, event: tui.Event, is_stalled: Bool) -> Bool {
+  // A quick key can beat the timer in `time_warning`, and take the card away before that fires.
+  see_warning(edit app, is_stalled)
+
+  :key(key, :plain) = event else return false
+  lower: Key = if key is :char(char) { :char(char.lower_ascii()) } else { key }
+  if not app.is_cut_off or is_on_notice(lower, app.game.phase) { press(edit app, lower) }
+  true
+}
+
+// The tick that finishes a page also saves that try.
+fn run_clock(edit app: App, is_stalled: Bool) {
   if app.game.phase == :playing and ui.every("tick", tick_time) and not is_stalled {
     app.game.tick()
     if app.game.phase == :scored { app.progress.add(Finish.of(app.game)) }
   }
+}
 
-  ui.with_size((columns, rows) => draw(edit app, columns, rows))
+// Drawing a warning isn't yet showing it. But a timer waits for the frame that started it to be
+// sent, so if the terminal isn't stalled when this one fires, it has taken the card.
+fn time_warning(edit app: App, is_stalled: Bool) {
+  if not app.shows_unseen_warning() { return }
 
-  // A timer can't fire until the frame that started it has been sent.
-  if app.shows_new_warning() {
-    period = if is_stalled { tick_time } else { 1ms }
-    if ui.every("seen", period) and not is_stalled { app.progress.mark_damage_seen() }
-  }
+  // It's as short as can be, so that a game that's killed just after its card doesn't warn again.
+  // But each beat runs the whole view, so through a stall it looks only once a tick.
+  period = if is_stalled { tick_time } else { 1ms }
+  if ui.every("seen", period) { see_warning(edit app, is_stalled) }
+}
+
+// Takes a warning of damage as seen, if it's in front of the player.
+fn see_warning(edit app: App, is_stalled: Bool) {
+  if app.shows_unseen_warning() and not is_stalled { app.progress.mark_damage_seen() }
 }
 
 // A warning of damage is on the card before a page, and on its results.
-fn App.shows_new_warning(self) -> Bool {
-  is_at_card = @game.phase is :ready | :scored and @list is none and not @is_cut_off
+fn App.shows_unseen_warning(self) -> Bool {
+  is_at_card = @game.phase.is_between_pages() and @list is none and not @is_cut_off
   is_at_card and @progress.damage_warning == :unseen
 }
 
 // The stage is centered between pages. While a page is being read it stays where it is, whatever
 // happens to the window, and the clock stops if it no longer fits.
-fn draw(edit app: App, window_columns: Size, window_rows: Size) {
+fn place_or_pause(edit app: App, window_columns: Size, window_rows: Size) {
   claim app.game.reading == (old app).game.reading
   claim if (old app).game.phase != :playing { app.game.phase == (old app).game.phase }
   claim if (old app).game.phase is :playing | :paused { app.origin == (old app).origin }
+
+  // All that it does to the game is to pause it when the stage is cut off.
+  claim app.is_cut_off or app.game == (old app).game
+  claim identical(app.list, (old app).list)
+
+  // The clock never runs on while the stage is cut off.
+  claim if app.game.phase == :playing {
+    not app.is_cut_off
+      and app.origin.0 + stage.columns <= window_columns
+      and app.origin.1 + stage.rows <= window_rows
+  }
+
+  if app.game.phase.is_between_pages() {
+    (across, down) = (window_columns - stage.columns, window_rows - stage.rows)
+    app.origin = if across >= 0 and down >= 0 { (across / 2, down / 2) } else { (0, 0) }
+  }
+
+  (columns, rows) = app.window_needed()
+  app.is_cut_off = window_columns < columns or window_rows < rows
+  if app.is_cut_off { app.game.pause() }
+}
+
+// Returns the columns and rows of the smallest window that has all of the stage where it is now.
+fn App.window_needed(self) -> (Size, Size) { (@origin.0 + stage.columns, @origin.1 + stage.rows) }
+
+fn draw(app: App) {
+  proved require not (app.is_cut_off and app.game.phase == :playing)
+
   claim if app.game.phase == :playing {
     last steady.show(column, row, _) returned _ and (column, row) == app.origin
   }
@@ -132,39 +184,25 @@ fn draw(edit app: App, window_columns: Size, window_rows: Size) {
   // The stage is shown once, as it was drawn, and nothing else is there to push it aside.
   claim never uses ui.View except [steady.show, show_notice]
   claim steady.show.calls.size <= 1 and (steady.show never called or show_notice never called)
-  claim before stage.draw(game, _) { game == (old app).game }
+  claim before stage.draw(game, _) { game == app.game }
   claim before steady.show(_, _, frame) {
-    if (old app).list is none {
+    if app.list is none {
       last stage.draw returned drawn and identical(frame, drawn)
     } else {
       last stage.draw_list returned drawn and identical(frame, drawn)
     }
   }
 
-  // The clock never runs on while the stage is cut off.
-  claim if app.game.phase == :playing {
-    app.origin.0 + stage.columns <= window_columns and app.origin.1 + stage.rows <= window_rows
-  }
-
-  if app.game.phase is :ready | :scored {
-    (across, down) = (window_columns - stage.columns, window_rows - stage.rows)
-    app.origin = if across >= 0 and down >= 0 { (across / 2, down / 2) } else { (0, 0) }
-  }
-
-  (column, row) = app.origin
-  (columns, rows) = (column + stage.columns, row + stage.rows)
-  app.is_cut_off = window_columns < columns or window_rows < rows
-  if not app.is_cut_off { return steady.show(column, row, app.stage()) }
-
-  app.game.pause()
-  show_notice(columns, rows, app.game.phase)
+  if app.is_cut_off { return show_notice(app.window_needed(), app.game.phase) }
+  steady.show(app.origin.0, app.origin.1, app.stage())
 }
 
 fn App.stage(self) -> tui.Frame {
   if @list is some(list) { stage.draw_list(list) } else { stage.draw(@game, @progress) }
 }
 
-fn show_notice(columns: Size, rows: Size, phase: Phase) {
+fn show_notice(needed: (Size, Size), phase: Phase) {
+  (columns, rows) = needed
   ui.label("Enlarge the window to {columns} by {rows}.", style: Style { bold: true })
   ui.label(if phase == :paused { "R restarts the page. Q quits." } else { "Q quits." })
 }
@@ -174,8 +212,6 @@ fn is_on_notice(key: Key, phase: Phase) -> Bool {
   key == :char('q') or (key == :char('r') and phase == :paused)
 }
 
-// Q is beside W and A, so during play it only pauses. And Space doesn't turn the page, or one press
-// too many would sweep the score away unseen.
 fn press(edit app: App, key: Key) {
   // During play, a key is one eye movement or none, and can't lose the words that were read.
   claim if (old app).game.phase == :playing {
@@ -197,33 +233,55 @@ fn press(edit app: App, key: Key) {
       or (key == :enter and ((old app).game.reading.is_finished() or (old app).list is not none))
   }
 
-  if app.list is not none { return press_in_list(edit app, key) }
+  wanted = if app.list is none {
+    press_in_game(edit app, key)
+  } else {
+    press_in_list(edit app, key)
+  }
+
+  if wanted is some(screen) { bring_up(edit app, screen) }
+}
+
+// The screens that a key can bring up and that show the record.
+type RecordScreen = card | list
+
+// Each has what any game has saved by now.
+fn bring_up(edit app: App, screen: RecordScreen) {
+  proved require app.game.phase.is_between_pages()
+
+  app.progress.catch_up_and_warn()
+  app.list = match screen {
+    :card => none
+    :list => PageList.new(app.progress.record(), app.game.count_pages(), app.game.page_number)
+  }
+}
+
+// Q is beside W and A, so during play it only pauses. And Space doesn't turn the page, or one press
+// too many would sweep the score away unseen.
+fn press_in_game(edit app: App, key: Key) -> RecordScreen? {
+  proved require app.list is none
+
   match (app.game.phase, key) {
     (:playing, :escape | :char('p' | 'q')) => app.game.pause()
     (:playing, _) => if move_for(key) is some(move) { app.game.move_eye(move) }
     (_, :char('q')) => ui.quit()
-    (:ready | :paused, :char(' ') | :enter) | (:paused, :escape | :char('p')) => app.game.start()
+    (:ready | :paused, :char(' ') | :enter) | (:paused, :escape | :char('p')) => {
+      app.game.start()
+      app.progress.dismiss_damage()
+    }
     (:paused | :scored, :char('r')) => app.game.restart_page()
     (:scored, :enter) => app.game.turn_page()
-    (:ready | :scored, :char('l')) => return open_list(edit app)
+    (_, :char('l')) if app.game.phase.is_between_pages() => return :list
     else => {}
   }
 
-  if app.game.phase == :playing { app.progress.dismiss_damage() }
-
-  // The card has the best that any game has saved by now.
-  if app.game.phase == :ready { app.progress.catch_up_and_warn() }
+  // Any key at a card brings it up to date, even one that does nothing else.
+  if app.game.phase == :ready { :card } else { none }
 }
 
-fn open_list(edit app: App) {
-  proved require app.game.phase is :ready | :scored
-
-  app.progress.catch_up_and_warn()
-  app.list = PageList.new(app.progress.record(), app.game.count_pages(), app.game.page_number)
-}
-
-fn press_in_list(edit app: App, key: Key) {
-  edit list = app.list else return
+// Esc and L go back to the screen that the list covered, just as it was.
+fn press_in_list(edit app: App, key: Key) -> RecordScreen? {
+  edit list = app.list else return none
   match key {
     :up => list.move(:up)
     :down => list.move(:down)
@@ -231,12 +289,13 @@ fn press_in_list(edit app: App, key: Key) {
     :page_down => list.move(:page_down)
     :enter => {
       // The page may be gone, if another version of the game set the text in more pages.
-      app.game.open_page(list.selected_page()) catch _ { return }
-      app.list = none
-      app.progress.catch_up_and_warn()
+      app.game.open_page(list.selected_page()) catch _ { return none }
+      return :card
     }
     :escape | :char('l') => app.list = none
     :char('q') => ui.quit()
     else => {}
   }
+
+  none
 }
