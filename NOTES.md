@@ -29,7 +29,7 @@ None.
 - With `--verse`, each line of the file begins a new line, and wraps if it's too long. A line with no words takes no room, and indentation is dropped.
 - A line of the file ends only with LF, CR or both. A form feed or Unicode's line separator is just a gap between words.
 - A word is whatever lies between spaces, control characters or invisible characters other than those marks, in any script. One that's wider than a line, or longer than 2,048 bytes, is cut into several. It's cut between letters, unless one letter alone is too wide or too long, and then it may lose accents.
-- A letter of more than 16 characters, such as a drawn-out Thai word, is shown in pieces of up to 16. It may lose accents, and if it has an emoji, that may lose parts or the end of its word. A speck that touches a letter or a piece hides all of it.
+- A letter of more than 16 characters, such as a drawn-out Thai word, is shown as several glyphs of up to 16. It may lose accents, and if it has an emoji, that may lose parts or the end of its word. A speck that touches a letter or a glyph hides all of it.
 - A blank character that isn't a space, such as U+2800 or U+3164, counts as a letter, and so can be a word.
 - A sign that has no width isn't shown, such as an accent that stands alone, or the Arabic ۝.
 - Still text matters more than every letter, so each has the columns that Unicode's tables give it. If a terminal draws it narrower, there's a gap after it. If wider, as some East Asian settings do with é, ’ and a speck's ▓, the next letter may wipe it out.

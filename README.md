@@ -82,7 +82,7 @@ These are proved for any text and any way of playing, within the limits that fol
 - They don't rule out a crash, or the game refusing a file or a page that it should open.
 - They end where the game asks for something to be drawn, read or written. They trust the terminal library, extra/term_ui, to deliver keys and ticks. They don't say what finally shows on the screen or is on the disk.
 - "Covered" goes by the specks' shapes as the code has them, in `Speck.covers`.
-- A character is "visible" if Unicode's tables give it a width, and it isn't a space or a control character. That leaves out accents and vowel marks that sit on another letter. The soft hyphen doesn't count either, and the list of invisible marks is as the code has it, in `is_mark`.
+- A character is "visible" if Unicode's tables give it a width, and it isn't a space or a control character. That leaves out accents and vowel marks that sit on another letter. The soft hyphen doesn't count either, and the list of invisible marks is as the code has it, in `is_invisible_mark`.
 
 ## What's only tested
 - Where one word ends and the next begins, how wide it is, and where lines and pages break, apart from the rule on verse above. That includes a line of verse starting at the left edge, and a blank one taking no room.

@@ -1,9 +1,12 @@
 // Cuts text into glyphs, each of which a frame keeps whole in one cell.
 //
-// A glyph is nearly always a letter. But a cell keeps only the start of a very long letter, and
-// leaves out a sign with no width that comes before one. The text that's read back from the frame
-// would then have another width than its cells, and the rest of its line would be shown out of
-// place. So all that a cell would leave out is dealt with here, before anything is drawn.
+// In all of the program, a letter is one of Unicode's graphemes: a character with any accents and
+// vowel marks that go with it. Words are measured in letters, and drawn in glyphs.
+//
+// A glyph is nearly always a whole letter. But a cell keeps only the start of a very long letter,
+// and leaves out a sign with no width that comes before one. The text that's read back from the
+// frame would then have another width than its cells, and the rest of its line would be shown out
+// of place. So all that a cell would leave out is dealt with here, before anything is drawn.
 import unicode
 import extra/tui
 

@@ -123,7 +123,7 @@ spec fn is_one_line(text: [u8], from: Int, to: Int) -> Bool {
   }
 }
 
-// The code points of the characters that leave a mark on the screen.
+// The code points of the characters that put ink on the screen.
 spec fn ink(text: [u8]) -> [Int] { utf8_chars(text).filter(code => is_ink(code)) }
 
 spec fn starts_with_ink(text: [u8]) -> Bool {
@@ -183,7 +183,7 @@ fn gap_size(text: Str) -> Size {
 }
 
 // This is more than a line of the longest emoji. With no limit, an endless letter would be scanned
-// again for each piece that's cut from it.
+// again for each word that's cut from it.
 const max_word_bytes = 2048
 
 // Returns the bytes and the columns of the word that the text begins with. A word that's wider
@@ -214,8 +214,8 @@ fn measure_word(text: Str) -> (Size, Width) {
   if size > 0 { return (size, width) }
 
   // Its first letter alone is too wide. No character has more columns than bytes, so this fits.
-  piece = before_gap(text.first_bytes(field.text_columns))
-  (piece.size, tui.display_width(piece))
+  word = before_gap(text.first_bytes(field.text_columns))
+  (word.size, tui.display_width(word))
 }
 
 fn before_gap(text: Str) -> Str {

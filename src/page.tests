@@ -93,15 +93,15 @@ table Gap   | text: Str {
   paragraph | "\n\n\t"
 }
 
-test "the pages have every word once, in order" (pieces: List<(Sample, Gap)>) {
-  text = pieces.map(((sample, gap)) => "{sample.text}{gap.text}").join("").repeat(5)
+test "the pages have every word once, in order" (samples: List<(Sample, Gap)>) {
+  text = samples.map(((sample, gap)) => "{sample.text}{gap.text}").join("").repeat(5)
   for layout in Layout.all {
     expect all_words(text, layout).map(word => word[..]) == text.words().list()
     for page in all_pages(text, layout) { expect_tidy(page) }
   }
 }
 
-// Whether a character leaves a mark of its own, by Unicode's tables.
+// Whether a character has ink of its own, by Unicode's tables.
 fn is_inked(char: Char) -> Bool {
   match unicode.category(char) {
     :space_separator | :line_separator | :paragraph_separator | :control => false
@@ -150,8 +150,8 @@ test "no mix of odd characters loses or repeats one" (scraps: List<Scrap>) {
   }
 }
 
-test "every letter is kept whole, with all of its accents" (pieces: List<(Sample, u8)>) {
-  word = pieces.map(((sample, accents)) => sample.text + "\u{301}".repeat(Int(accents))).join("")
+test "every letter is kept whole, with all of its accents" (samples: List<(Sample, u8)>) {
+  word = samples.map(((sample, accents)) => sample.text + "\u{301}".repeat(Int(accents))).join("")
   text = word.repeat(5)
   expect all_words(text).flat_map(letters) == letters(text)
 }
@@ -233,8 +233,8 @@ fn expect_set_line_by_line(text: Str) {
   expect verse_pages(text) == lines.chunks(7).map(page => copy page)
 }
 
-test "verse is each line of its file set alone, seven to a page" (pieces: List<(Sample, Gap)>) {
-  expect_set_line_by_line(pieces.map(((sample, gap)) => sample.text + gap.text).join("").repeat(5))
+test "verse is each line of its file set alone, seven to a page" (samples: List<(Sample, Gap)>) {
+  expect_set_line_by_line(samples.map(((sample, gap)) => sample.text + gap.text).join("").repeat(5))
 }
 
 test "no odd character joins two lines of verse" (scraps: List<Scrap>) {

@@ -73,8 +73,8 @@ pub fn list(shown: PageList) -> Frame {
     is_selected = number == shown.selected_page()
     pointer = if is_selected { ">" } else { " " }
     speed = if shown.record.bests.get(number) is some(best) { "{best} a minute" } else { "" }
-    mark = if number == shown.record.bookmark { "bookmark" } else { "" }
-    line = " {pointer} Page {"{number}".pad_end(digits)}   {speed.pad_start(12)}   {mark}"
+    note = if number == shown.record.bookmark { "bookmark" } else { "" }
+    line = " {pointer} Page {"{number}".pad_end(digits)}   {speed.pad_start(12)}   {note}"
     style = Style { color: ink, background: if is_selected { highlight } else { paper } }
     frame.put(field.text_left, 1 + index, line.pad_end(field.text_columns), style)
   }
@@ -119,29 +119,29 @@ fn draw_word(edit frame: Frame, reading: Reading, index: Size) {
 
   claim before Frame.put(_, _, _, _, style) { style.underline == (index == reading.words_read) }
 
-  // The letters go side by side from the word's own place, whatever else is going on.
+  // The glyphs go side by side from the word's own place, whatever else is going on.
   spec place = reading.page.words[index]
   claim before Frame.put(_, column, row, _, _) {
     row == place.row
       and if Frame.put called {
-        last Frame.put(_, previous, _, letter, _) returned _
-          and column == previous + tui.display_width(letter)
+        last Frame.put(_, previous, _, glyph, _) returned _
+          and column == previous + tui.display_width(glyph)
       } else {
         column == place.column
       }
   }
 
   // None is drawn past the word's own columns.
-  claim before Frame.put(_, column, _, letter, _) {
-    column + tui.display_width(letter) <= place.column + place.width
+  claim before Frame.put(_, column, _, glyph, _) {
+    column + tui.display_width(glyph) <= place.column + place.width
   }
 
   word = reading.page.words[index]
   is_due = index == reading.words_read
   var cell = Cell { column: word.column, row: word.row }
-  for letter in glyphs.of(word.text) {
+  for glyph in glyphs.of(word.text) {
     // An emoji with too many parts for one cell may take more columns in several.
-    if cell.column + tui.display_width(letter) > word.column + word.width { break }
+    if cell.column + tui.display_width(glyph) > word.column + word.width { break }
 
     style = Style {
       color: if index < reading.words_read { faded_ink } else { ink },
@@ -150,8 +150,8 @@ fn draw_word(edit frame: Frame, reading: Reading, index: Size) {
       underline: is_due,
     }
 
-    frame.put(cell.column, cell.row, letter, style)
-    cell.column += tui.display_width(letter)
+    frame.put(cell.column, cell.row, glyph, style)
+    cell.column += tui.display_width(glyph)
   }
 }
 
@@ -159,16 +159,16 @@ fn draw_word(edit frame: Frame, reading: Reading, index: Size) {
 fn draw_progress(edit frame: Frame, reading: Reading, index: Size) {
   require index < reading.page.words.size
 
-  claim before Frame.put(_, _, _, mark, _) {
-    (mark == "×") == (index > reading.words_read)
-      and (mark == "~")
+  claim before Frame.put(_, _, _, sign, _) {
+    (sign == "×") == (index > reading.words_read)
+      and (sign == "~")
         == (index == reading.words_read and is_hidden(reading.page.words[index], reading.specks))
   }
 
   word = reading.page.words[index]
   filled = word.width * reading.dwell / ticks_to_read(word)
   for offset in 0..word.width {
-    (mark, color) = if index < reading.words_read {
+    (sign, color) = if index < reading.words_read {
       ("━", success)
     } else if index > reading.words_read {
       ("×", alarm)
@@ -179,7 +179,7 @@ fn draw_progress(edit frame: Frame, reading: Reading, index: Size) {
     }
 
     cell = Cell { column: word.column + offset, row: word.row + 1 }
-    frame.put(cell.column, cell.row, mark, Style {
+    frame.put(cell.column, cell.row, sign, Style {
       color,
       background: background(reading.specks, cell),
     })

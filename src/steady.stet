@@ -1,6 +1,6 @@
 // Shows a frame so that its letters stay in their columns. Terminals disagree about the widths of
 // some characters, and in a canvas, a speck that covered one would shift the rest of its line.
-// So each row is cut into elements, and term_ui tells the terminal where each of those begins.
+// So each row is cut into labels, and term_ui tells the terminal where each of those begins.
 import extra/term_ui as ui
 import extra/tui { Frame, Run }
 import ./glyphs
@@ -61,34 +61,38 @@ fn show_line(indent: Size, runs: [Run]) {
 }
 
 fn show_run(run: Run) {
-  // Each piece is shown whole and in order, in just the columns that it needs.
+  // Each label is shown whole and in order, in just the columns that it needs.
   claim never uses ui.View except [ui.label]
-  claim ui.label.calls.size == pieces(run.text).size
+  claim ui.label.calls.size == labels(run.text).size
   claim before ui.label(text, style, align, width, first_column) {
-    pieces(run.text).get(ui.label.calls.size) == text
+    labels(run.text).get(ui.label.calls.size) == text
       and style == run.style
       and width == :fixed(tui.display_width(text))
       and align == :left
       and first_column == 0
   }
 
-  for piece in pieces(run.text) {
-    ui.label(piece, style: run.style, width: :fixed(tui.display_width(piece)))
+  for label in labels(run.text) {
+    ui.label(label, style: run.style, width: :fixed(tui.display_width(label)))
   }
 }
 
-// A piece ends after each letter that isn't ASCII. But a run of one narrow letter, such as a bar,
+// A label ends after each glyph that isn't ASCII. But a run of one narrow glyph, such as a bar,
 // is kept whole, or on a terminal that draws it wide, each would wipe out the one before it.
-fn pieces(text: Str) -> List<Text> {
+//
+// A full glyph may have been cut from a longer letter. In one label, it and the next would be read
+// as one letter again, of which a cell keeps only the start. So it ends its label even in a run.
+fn labels(text: Str) -> List<Text> {
   var found = List<Text>(), previous = ""
-  for letter in glyphs.of(text) {
-    repeats = letter == previous and tui.display_width(letter) == 1 and not glyphs.is_full(letter)
+  for glyph in glyphs.of(text) {
+    repeats = glyph == previous and tui.display_width(glyph) == 1 and not glyphs.is_full(glyph)
     joins = previous.is_ascii() or repeats
-    if joins and edit found.last() is some(piece) { piece.add(letter) } else { found.push(letter) }
-    previous = letter
+    if joins and edit found.last() is some(label) { label.add(glyph) } else { found.push(glyph) }
+    previous = glyph
   }
 
   found
 }
 
-expect pieces("née ☰☰ ━━━·") == ["né", "e ☰", "☰", " ━━━", "·"]
+expect labels("née ☰☰ ━━━·") == ["né", "e ☰", "☰", " ━━━", "·"]
+expect labels("\u{93e}{"\u{301}".repeat(15)}".repeat(2)).size == 2

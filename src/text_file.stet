@@ -7,10 +7,10 @@ const replacement: u16 = 0xfffd
 pub fn decode(bytes: [u8]) -> Text? {
   // A UTF-8 file loses just its invisible marks, and none is left in any file.
   claim if bytes.utf8() is some(text) and not bytes.has(0) {
-    result is some(decoded) and utf8_chars(decoded) == unmarked(text)
+    result is some(decoded) and utf8_chars(decoded) == kept_codes(text)
   }
 
-  claim if result is some(decoded) { is_unmarked(decoded) }
+  claim if result is some(decoded) { is_all_kept(decoded) }
 
   text = match bytes.be16(0) {
     some(0xfeff) => Text.from_utf16(bytes[2..].chunks(2).map(unit => unit.be16(0) else replacement))
@@ -18,63 +18,68 @@ pub fn decode(bytes: [u8]) -> Text? {
     else => bytes.utf8_lossy()
   }
 
-  if text.bytes.has(0) { none } else { without_marks(text) }
+  if text.bytes.has(0) { none } else { without_invisible_marks(text) }
 }
 
-spec fn unmarked(text: [u8]) -> [Int] { utf8_chars(text).filter(code => not is_mark_code(code)) }
-
-spec fn is_unmarked(text: [u8]) -> Bool {
-  every code in utf8_chars(text) { not is_mark_code(code) }
+// The code points of the characters that aren't invisible marks.
+spec fn kept_codes(text: [u8]) -> [Int] {
+  utf8_chars(text).filter(code => not is_invisible_mark_code(code))
 }
 
-spec fn is_mark_code(code: Int) -> Bool { Char.of(code) is some(char) and is_mark(char) }
+spec fn is_all_kept(text: [u8]) -> Bool {
+  every code in utf8_chars(text) { not is_invisible_mark_code(code) }
+}
+
+spec fn is_invisible_mark_code(code: Int) -> Bool {
+  Char.of(code) is some(char) and is_invisible_mark(char)
+}
 
 // The soft hyphen, two joiners and the direction marks. E-books and web pages have them inside
 // words, which they aren't meant to split or widen.
-fn is_mark(char: Char) -> Bool {
+fn is_invisible_mark(char: Char) -> Bool {
   Int(char) is 0xad | 0x2060 | 0xfeff | 0x61c | 0x200e | 0x200f | 0x202a..=0x202e | 0x2066..=0x2069
 }
 
-fn without_marks(take text: Text) -> Text {
-  claim utf8_chars(result) == unmarked(old text)
+fn without_invisible_marks(take text: Text) -> Text {
+  claim utf8_chars(result) == kept_codes(old text)
 
   // Most texts have none, and a long one opens sooner if it isn't copied.
-  if not has_marks(text) { return text }
+  if not has_invisible_marks(text) { return text }
 
   var kept = ""
   kept.reserve(text.size)
   for char in text.chars {
-    invariant utf8_chars(kept) + unmarked(_rest) == unmarked(text)
+    invariant utf8_chars(kept) + kept_codes(_rest) == kept_codes(text)
 
     proof utf8_push(kept, Int(char))
-    if not is_mark(char) { kept.push_char(char) }
+    if not is_invisible_mark(char) { kept.push_char(char) }
   }
 
   kept
 }
 
-fn has_marks(text: Str) -> Bool {
-  claim result or is_unmarked(text)
+fn has_invisible_marks(text: Str) -> Bool {
+  claim result or is_all_kept(text)
 
   if text.is_ascii() {
-    proof ascii_is_unmarked(text)
+    proof ascii_is_all_kept(text)
     return false
   }
 
   for char in text.chars {
-    if is_mark(char) { return true }
+    if is_invisible_mark(char) { return true }
   }
 
   false
 }
 
-proof fn ascii_is_unmarked(text: [u8]) {
+proof fn ascii_is_all_kept(text: [u8]) {
   require every byte in text { byte < 128 }
 
-  claim is_utf8(text) and is_unmarked(text)
+  claim is_utf8(text) and is_all_kept(text)
 
   last = text.last() else return
-  ascii_is_unmarked(text[..text.size - 1])
+  ascii_is_all_kept(text[..text.size - 1])
   utf8_push(text[..text.size - 1], last)
 }
 
