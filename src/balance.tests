@@ -1,6 +1,6 @@
 // Plays the built-in essay with human reaction times, to check that glancing is worth it.
 import ./field
-import ./game { Game }
+import ./game { prose_game }
 import ./reading { is_hidden }
 import ./score { Score }
 
@@ -10,7 +10,7 @@ const reaction_ticks = 5
 
 // `ticks_in_margin` is none for a player who never glances, and waits for specks to sink.
 fn speed(page_number: Int, ticks_in_margin: Int?) -> Int {
-  var game = Game.new(essay.utf8_lossy(), page_number), hidden_for = 0
+  var game = prose_game(essay.utf8_lossy(), page_number), hidden_for = 0
   game.start()
   while game.reading.due_word() is some(due) and game.reading.ticks < 15_000 {
     word = copy due

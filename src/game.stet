@@ -57,7 +57,7 @@ pub type PageNumber = Int where it >= 1, "must be 1 or more"
 // The text has only this many pages, which is 0 if it has no words.
 pub data TooShort { pages: Size }
 
-pub fn Game.new(take text: Text, page_number: PageNumber = 1, layout: Layout = :prose) -> Game {
+pub fn Game.new(take text: Text, page_number: PageNumber, layout: Layout) -> Game {
   claim if succeeds {
     result.text.value == text
       and result.layout == layout
@@ -66,10 +66,17 @@ pub fn Game.new(take text: Text, page_number: PageNumber = 1, layout: Layout = :
       and result.latest_tries.is_empty()
   }
 
-  claim if succeeds and page_number == 1 { Page.at(text, 0, layout) == result.reading.page }
-
   page = find_page(text, layout, page_number)
-  open(Frozen.of(text), layout, page_number, page_number, page, Map())
+  next_page = Page.at(text, page.end, layout)
+  Game {
+    text: Frozen.of(text),
+    layout,
+    first_page: page_number,
+    page_number,
+    reading: new_try(page_number, page),
+    next_page,
+    latest_tries: Map(),
+  }
 }
 
 // Each page takes up the text where the one before it ends.
@@ -98,20 +105,17 @@ fn find_page(text: Str, layout: Layout, number: PageNumber) -> Page {
   page
 }
 
-fn open(
-  take text: Frozen<Text>,
-  layout: Layout,
-  first_page: PageNumber,
-  page_number: PageNumber,
-  take page: Page,
-  take latest_tries: Map<PageNumber, Score>,
-) -> Game {
-  proved require nth_page(text.value, layout, page_number) == page
-  proved require are_whole_pages(text.value, layout, latest_tries)
+fn new_try(page_number: PageNumber, take page: Page) -> Reading {
+  Reading.new(page, Kind.all.first_items(page_number))
+}
 
-  next_page = Page.at(text.value, page.end, layout)
-  reading = Reading.new(page, Kind.all.first_items(page_number))
-  Game { text, layout, first_page, page_number, reading, next_page, latest_tries }
+// Goes to this page's card, and leaves the rest of the sitting as it is.
+fn open(edit game: Game, number: PageNumber, take page: Page) {
+  proved require nth_page(game.text.value, game.layout, number) == page
+
+  next_page = Page.at(game.text.value, page.end, game.layout)
+  (game.page_number, game.reading, game.next_page, game.phase) =
+    (number, new_try(number, page), next_page, :ready)
 }
 
 spec fn Game.is_at_start_of(self, page: Page) -> Bool {
@@ -171,16 +175,14 @@ pub fn Game.turn_page(edit self) {
     self == old self
   }
 
-  if @phase == :scored and @next_page is some(page) {
-    self = open(@text, @layout, @first_page, @page_number + 1, page, @latest_tries)
-  }
+  if @phase == :scored and @next_page is some(page) { open(edit self, @page_number + 1, page) }
 }
 
 // Begins a new try. If one was finished, it stays in the total for now.
 pub fn Game.restart_page(edit self) {
   claim @is_at_start_of(old @reading.page)
 
-  self = open(@text, @layout, @first_page, @page_number, @reading.page, @latest_tries)
+  open(edit self, @page_number, @reading.page)
 }
 
 // Begins a new try at any page of the text.
@@ -192,7 +194,7 @@ pub fn Game.open_page(edit self, number: PageNumber) {
   }
 
   page = find_page(@text.value, @layout, number)
-  self = open(@text, @layout, @first_page, number, page, @latest_tries)
+  open(edit self, number, page)
 }
 
 // This sets the rest of the text, so it isn't for every frame.

@@ -1,5 +1,7 @@
+pub fn prose_game(text: Str, page: PageNumber = 1) -> Game { Game.new(text, page, :prose) }
+
 // Each page has seven words.
-fn game_of(pages: Int) -> Game { Game.new("word\n\n".repeat(7 * pages)) }
+fn game_of(pages: Int) -> Game { prose_game("word\n\n".repeat(7 * pages)) }
 
 fn Game.read_page(edit self) {
   @start()
@@ -9,13 +11,13 @@ fn Game.read_page(edit self) {
   }
 }
 
-expect Game.new(" \n") fails TooShort { pages: 0 }
+expect prose_game(" \n") fails TooShort { pages: 0 }
 
 test "a game can begin at any page that the text has" {
   text = "word\n\n".repeat(14) + "last"
-  game = Game.new(text, 3)
+  game = prose_game(text, 3)
   expect game.reading.page.words[0].text == "last" and game.reading.specks.size == 3
-  expect Game.new(text, each(4, Int.max_value())) fails TooShort { pages: 3 }
+  expect prose_game(text, each(4, Int.max_value())) fails TooShort { pages: 3 }
 }
 
 test "nothing moves until the page is started" {
@@ -52,16 +54,16 @@ test "each page has the specks of the one before, and keeps them when it's resta
 
 test "a page that's opened out of turn begins as it always does" {
   text = "one\n\n".repeat(7) + "two\n\n".repeat(7) + "three"
-  var game = Game.new(text, each(1..=3))
+  var game = prose_game(text, each(1..=3))
   game.read_page()
   number = each(1..=3)
   game.open_page(number)
-  expect game.phase == :ready and game.reading == Game.new(text, number).reading
+  expect game.phase == :ready and game.reading == prose_game(text, number).reading
   expect game.open_page(4) fails TooShort { pages: 3 }
 }
 
 test "the pages are counted the same from any of them" {
-  expect Game.new("word\n\n".repeat(15), each(1..=3)).count_pages() == 3
+  expect prose_game("word\n\n".repeat(15), each(1..=3)).count_pages() == 3
 }
 
 test "verse has the same pages however they're reached, with the specks that they always have" {
@@ -70,7 +72,7 @@ test "verse has the same pages however they're reached, with the specks that the
   for (number, words) in [(1, 7), (2, 7), (3, 1)] {
     reading = Game.new(text, number, :verse).reading
     expect game.reading == reading and reading.page.words.size == words
-    expect reading.specks == Game.new("word\n\n".repeat(15), number).reading.specks
+    expect reading.specks == prose_game("word\n\n".repeat(15), number).reading.specks
     expect game.count_pages() == 3
     game.restart_page()
     game.read_page()

@@ -196,7 +196,7 @@ test "a signal that comes during a save doesn't lose the finish" {
 }
 
 test "a bookmark that's past the end opens page 1, and its row in the list opens nothing" {
-  var progress = Progress.new(RecordFile.of("a\n\n".repeat(8)))
+  var progress = Progress.new(RecordFile.of("a\n\n".repeat(8), :prose))
   progress.add(Finish { page: 2, speed: 100, is_last_page: false })
   expect play_eight("l\rq") == 0 and Signals.exit_signal is none
   shown = screens()
@@ -206,7 +206,7 @@ test "a bookmark that's past the end opens page 1, and its row in the list opens
 
 // Saves a record for the book and cuts off its last byte. Returns its path.
 fn damage_record() -> Text {
-  var progress = Progress.new(RecordFile.of("Ishmael"))
+  var progress = Progress.new(RecordFile.of("Ishmael", :prose))
   progress.add(Finish { page: 1, speed: 100, is_last_page: true })
   path = Fs.files.keys().first_where(name => name != "book.txt") else panic("it was saved")
   _ = Fs.files[path].pop()

@@ -1,10 +1,11 @@
 import ./eye { Move }
+import ./game { prose_game }
 
 const essay: [u8] = embed "sample.txt"
 
 // The proof would also hold if a speck's position overflowed, since a panic ends the game too.
 test "a page can be finished after a long bout of wild glances" {
-  var game = Game.new(essay.utf8_lossy(), 6)
+  var game = prose_game(essay.utf8_lossy(), 6)
   game.start()
   (out, back) = each((Move.glance(:top), Move.glance(:bottom)), (:glance(:left), :forward))
   for _ in 0..2000 {
@@ -18,9 +19,9 @@ test "a page can be finished after a long bout of wild glances" {
 
 test "reading a book through gives each of its words, on the same pages as --page does" {
   text = essay.utf8_lossy()
-  var game = Game.new(text), words = List<Text>(), ticks = 0
+  var game = prose_game(text), words = List<Text>(), ticks = 0
   loop {
-    expect game.reading == Game.new(text, game.page_number).reading
+    expect game.reading == prose_game(text, game.page_number).reading
     finish_page(edit game)
     words.append(game.reading.page.words.map(word => word.text))
     ticks += game.reading.ticks

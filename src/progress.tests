@@ -7,7 +7,7 @@ with Env = FakeEnv { vars: Map.of_pairs([("XDG_STATE_HOME", "state")]), argument
   Log = FakeLog.new()
 
 fn open() -> Progress {
-  var progress = Progress.new(RecordFile.of("a text of six pages"))
+  var progress = Progress.new(RecordFile.of("a text of six pages", :prose))
   progress.start_sitting()
   progress
 }

@@ -11,7 +11,7 @@ import ./record { Record }
 pub type RecordFile { name: Text }
 
 // Each layout has its own record, since a page's number means other words in the other one.
-pub fn RecordFile.of(contents: [u8], layout: Layout = :prose) -> RecordFile {
+pub fn RecordFile.of(contents: [u8], layout: Layout) -> RecordFile {
   hash = codec.hex(sha256.sha256(contents))
   match layout {
     :prose => RecordFile { name: hash }

@@ -22,16 +22,16 @@ const name = "ba7816bf8f01cfea414140de5dae2223b00361a396177a9cb410ff61f20015ad"
 test "a record goes under XDG_STATE_HOME, or under the home folder if that's unset or empty" {
   state = each("unset", "", "/state")
   if state != "unset" { Env.vars["XDG_STATE_HOME"] = state }
-  save(RecordFile.of("abc"), sample())
+  save(RecordFile.of("abc", :prose), sample())
   above = if state == "/state" { state } else { "/home/me/.local/state" }
   expect Fs.files.keys() == ["{above}/speck/{name}"]
 }
 
 test "each text has its own record, and reading one that's missing makes nothing" {
-  expect RecordFile.of("abc").read() == Record.new() and Fs.changes_tried == 0
-  save(RecordFile.of("abc"), sample())
-  expect RecordFile.of("abc").read() == sample()
-  expect RecordFile.of("abc ").read() == Record.new()
+  expect RecordFile.of("abc", :prose).read() == Record.new() and Fs.changes_tried == 0
+  save(RecordFile.of("abc", :prose), sample())
+  expect RecordFile.of("abc", :prose).read() == sample()
+  expect RecordFile.of("abc ", :prose).read() == Record.new()
 }
 
 test "verse has a record of its own, beside the text's other one" {
@@ -48,14 +48,15 @@ test "verse has a record of its own, beside the text's other one" {
 }
 
 test "any record reads back" (record: Record) {
-  file = RecordFile.of("abc")
+  file = RecordFile.of("abc", :prose)
   expect file.decode(file.encode(record)) == record
 }
 
 test "a record is damaged if it's cut, extended, changed in any bit, or another text's" {
-  file = RecordFile.of("abc")
+  file = RecordFile.of("abc", :prose)
   whole = file.encode(sample())
-  expect file.decode(concat([whole, "\n"])) is none and RecordFile.of("abd").decode(whole) is none
+  expect file.decode(concat([whole, "\n"])) is none
+    and RecordFile.of("abd", :prose).decode(whole) is none
   for at in 0..whole.size {
     expect file.decode(whole[..at]) is none
     for bit in 0..8 {

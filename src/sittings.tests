@@ -8,7 +8,7 @@ import extra/tui
 import server/scenarios {
   HostProcess, main_host, remove_file, run_command, start_command, wait, write_file,
 }
-import ./game { Game }
+import ./game { prose_game }
 import ./main
 import ./paint
 
@@ -445,7 +445,7 @@ test "the essay's bookmark follows what's finished, and the list opens any of it
     expect last.screen() == listed
     last.press("{up}{up}\r")
     expect last.shows("Page 3") and last.has_line("Your best: {speeds[2]} a minute")
-    specks = Game.new(essay.utf8_lossy(), 3).reading.specks
+    specks = prose_game(essay.utf8_lossy(), 3).reading.specks
     expect specks.size == 3 and last.screen().count("▓") == paint.card(specks, []).text().count("▓")
 
     last.press(" l")

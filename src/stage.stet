@@ -6,6 +6,7 @@ import ./page_list { PageList }
 import ./paint { Line }
 import ./progress { Progress }
 import ./reading { tick_time }
+import ./record { Finish }
 import ./score { Score }
 import ./speck { Kind }
 
@@ -141,8 +142,10 @@ table remark(words_per_minute: Int) -> Str {
 }
 
 fn results(game: Game, progress: Progress) -> List<Line> {
+  proved require game.phase == :scored
+
   score = Score.of(game.reading)
-  speed = score.words_per_minute() else panic("a finished page has taken some time")
+  speed = Finish.of(game).speed
   hidden_time = tick_time * game.reading.hidden_ticks
   var lines: List<Line> = [
     :title("{speed.with_noun("word", "words")} a minute"),

@@ -1,15 +1,16 @@
+import ./game { prose_game }
 import ./patience
 import ./record_file { RecordFile }
 
 // Returns what's shown for a text that has no record.
-fn screen_of(game: Game) -> Text { draw(game, Progress.new(RecordFile.of(""))).text() }
+fn screen_of(game: Game) -> Text { draw(game, Progress.new(RecordFile.of("", :prose))).text() }
 
 // Plays a game, and keeps its own tally from what the screen shows.
 type Player { game: Game, words: Int = 0, ticks: Int = 0, hidden_ticks: Int = 0 }
 
 // Each page has 14 words, under the place where the first speck comes down.
 fn Player.new() -> Player {
-  Player { game: Game.new("floaters everywhere\n\n".repeat(7 * 8)) }
+  Player { game: prose_game("floaters everywhere\n\n".repeat(7 * 8)) }
 }
 
 fn Player.screen(self) -> Text { screen_of(@game) }
@@ -86,7 +87,7 @@ test "reading a page again shows only the new try" {
 }
 
 test "a new try begins with the same screen as the first did" {
-  var game = Game.new("word\n\n".repeat(7 * 3), each(1, 2))
+  var game = prose_game("word\n\n".repeat(7 * 3), each(1, 2))
   for _ in 0..2 {
     first = screen_of(game)
     patience.finish_page(edit game)
@@ -116,7 +117,7 @@ test "the card before each page names the speck that it adds" {
 }
 
 test "the instructions stay with the page that the sitting opened at" {
-  var game = Game.new("word\n\n".repeat(7 * 3), 2)
+  var game = prose_game("word\n\n".repeat(7 * 3), 2)
   game.open_page(1)
   expect screen_of(game).contains("A blot drifts")
   patience.finish_page(edit game)
@@ -156,7 +157,7 @@ fn Player.read_until(edit self, words_left: Int) {
 }
 
 test "the results have the remark for this try's speed, whatever was read before it" {
-  var player = Player { game: Game.new("a b c\n\n".repeat(7 * 2)) }, seen = Set<Int>()
+  var player = Player { game: prose_game("a b c\n\n".repeat(7 * 2)) }, seen = Set<Int>()
   before = each("nothing", "a try", "a page")
   if before != "nothing" {
     player.read_until(0)

@@ -5,6 +5,7 @@ import io
 import sha256
 import system { FakeDisk, FakeEnv, FakeLog }
 import unicode
+import ./game { prose_game }
 import ./patience
 import ./record_file { RecordFile }
 
@@ -13,7 +14,7 @@ with Env = FakeEnv { vars: Map.of_pairs([("XDG_STATE_HOME", "state")]), argument
   Log = FakeLog.new()
 
 fn app_of(text: Str, page: Int = 1) -> App {
-  App.new(Game.new(text, page), Progress.new(RecordFile.of(text)))
+  App.new(prose_game(text, page), Progress.new(RecordFile.of(text, :prose)))
 }
 
 type Player { app: App, session: ui.Session }
