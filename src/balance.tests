@@ -3,14 +3,13 @@ import ./field
 import ./game { prose_game }
 import ./reading { is_hidden }
 import ./score { Score }
-
-const essay: [u8] = embed "sample.txt"
+import ./testing/texts { essay }
 
 const reaction_ticks = 5
 
 // `ticks_in_margin` is none for a player who never glances, and waits for specks to sink.
 fn speed(page_number: Int, ticks_in_margin: Int?) -> Int {
-  var game = prose_game(essay.utf8_lossy(), page_number), hidden_for = 0
+  var game = prose_game(essay, page_number), hidden_for = 0
   game.start()
   while game.reading.due_word() is some(due) and game.reading.ticks < 15_000 {
     word = copy due

@@ -5,6 +5,8 @@ import tasks
 import unix { FakeTerminal }
 import extra/tui
 import ./record { Finish }
+import ./testing/screens { time_on }
+import ./testing/texts { damage_warning, eight }
 
 fn disk_with_book() -> FakeDisk {
   var disk = FakeDisk.new()
@@ -95,11 +97,10 @@ test "with no file there's an essay, which has a page for each speck" {
   expect not Stdout.out.contains("You read")
 }
 
-// Plays a file whose first page has seven words and whose second has one, and returns the exit
-// code. There are ten keys a second, and a dot stands for no key.
+// Returns the exit code. There are ten keys a second, and a dot stands for no key.
 fn play_eight(keys: Str) -> u8 {
   run_as_written()
-  Fs.files["book.txt"] = copy "a\n\n".repeat(8).bytes
+  Fs.files["book.txt"] = copy eight.bytes
   for beat, key in keys.bytes {
     if key != '.' { Stdin.after(1s + 100ms * beat, [key]) }
   }
@@ -196,7 +197,7 @@ test "a signal that comes during a save doesn't lose the finish" {
 }
 
 test "a bookmark that's past the end opens page 1, and its row in the list opens nothing" {
-  var progress = Progress.new(RecordFile.of("a\n\n".repeat(8), :prose))
+  var progress = Progress.new(RecordFile.of(eight, :prose))
   progress.add(Finish { page: 2, speed: 100, is_last_page: false })
   expect play_eight("l\rq") == 0 and Signals.exit_signal is none
   shown = screens()
@@ -221,7 +222,7 @@ test "the first card reports damage even if the folder stays locked, and the rec
   _lock = record_file.lock()
   Stdin.after(10s, "q")
   expect main() == 0 and Fs.files == before
-  expect screens()[0].contains("The record was damaged, so this text starts afresh.")
+  expect screens()[0].contains(damage_warning)
 }
 
 // A terminal that takes no frame from the start of each stall to its end. It does take what's
@@ -239,12 +240,6 @@ Stalling is Stdout {
 
     Stdout.write_unbuffered(data, more_ms)
   }
-}
-
-// Returns the time on a screen's clock.
-fn clock_on(screen: Str) -> Duration {
-  time = screen.cut_text(" 0:").1 else panic("there's no clock in {screen}")
-  100ms * (time.first_bytes(4).replace(".", "").to_int() else panic("no time is in {screen}"))
 }
 
 // Some play, and then a stall, during which the player may go on pressing keys.
@@ -275,7 +270,7 @@ test "the clock counts the time that the terminal took output, and little of any
   Stdin.after(time + 1s, "\x03")
   with Stdout = terminal { expect main() == 130 }
   last = screens().last_where(screen => screen.contains("Esc pause")) else panic("it was played")
-  expect flowing + 800ms <= clock_on(last) <= flowing + 1s + allowed
+  expect flowing + 800ms <= time_on(last) <= flowing + 1s + allowed
 }
 
 test "a warning of damage that a stalled terminal held up to the end is left for the next game" {

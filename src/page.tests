@@ -1,3 +1,5 @@
+import ./testing/texts { tyger }
+
 fn all_pages(text: Str, layout: Layout = :prose) -> List<Page> {
   var pages = List<Page>(), start = 0
   while Page.at(text, start, layout) is some(page) {
@@ -185,17 +187,6 @@ fn lines_of(page: Page) -> List<Text> {
 }
 
 fn verse_pages(text: Str) -> List<List<Text>> { all_pages(text, :verse).map(lines_of) }
-
-const tyger: List<Text> = [
-  "Tyger Tyger, burning bright,",
-  "In the forests of the night;",
-  "What immortal hand or eye,",
-  "Could frame thy fearful symmetry?",
-  "In what distant deeps or skies,",
-  "Burnt the fire of thine eyes?",
-  "On what wings dare he aspire?",
-  "What the hand, dare seize the fire?",
-]
 
 test "verse keeps its lines, however they end, and drops indentation and gaps" {
   line_end = each("\n", "\r\n", "\r")

@@ -1,11 +1,10 @@
 import ./eye { Move }
 import ./game { prose_game }
-
-const essay: [u8] = embed "sample.txt"
+import ./testing/texts { essay }
 
 // The proof would also hold if a speck's position overflowed, since a panic ends the game too.
 test "a page can be finished after a long bout of wild glances" {
-  var game = prose_game(essay.utf8_lossy(), 6)
+  var game = prose_game(essay, 6)
   game.start()
   (out, back) = each((Move.glance(:top), Move.glance(:bottom)), (:glance(:left), :forward))
   for _ in 0..2000 {
@@ -18,10 +17,9 @@ test "a page can be finished after a long bout of wild glances" {
 }
 
 test "reading a book through gives each of its words, on the same pages as --page does" {
-  text = essay.utf8_lossy()
-  var game = prose_game(text), words = List<Text>(), ticks = 0
+  var game = prose_game(essay), words = List<Text>(), ticks = 0
   loop {
-    expect game.reading == prose_game(text, game.page_number).reading
+    expect game.reading == prose_game(essay, game.page_number).reading
     finish_page(edit game)
     words.append(game.reading.page.words.map(word => word.text))
     ticks += game.reading.ticks
@@ -29,6 +27,6 @@ test "reading a book through gives each of its words, on the same pages as --pag
     game.turn_page()
   }
 
-  expect words.map(word => word[..]) == text.words().list()
+  expect words.map(word => word[..]) == essay.words().list()
   expect game.total().words == words.size and game.total().ticks == ticks
 }

@@ -11,9 +11,8 @@ import server/scenarios {
 import ./game { prose_game }
 import ./main
 import ./paint
-
-// Its first page has seven words, and its second has one.
-const eight = "a\n\n".repeat(8)
+import ./testing/screens { has_line, squeezed_lines, time_on }
+import ./testing/texts { damage_warning, eight, essay, tyger, unreadable_warning }
 
 fn with_eight(story: fn()) {
   files: [(Str, [u8])] = [("eight.txt", eight)]
@@ -44,11 +43,6 @@ fn Sitting.screen(edit self) -> Text {
 }
 
 fn Sitting.shows(edit self, text: Str) -> Bool { @screen().contains(text) }
-
-// A speck may be floating beside the line.
-fn Sitting.has_line(edit self, text: Str) -> Bool {
-  @screen().lines().any(line => line.replace("▓", " ").trim() == text)
-}
 
 // The wait is long enough for Esc to count as a key.
 fn Sitting.press(self, keys: Str) {
@@ -135,7 +129,7 @@ test "a best is beaten, tied and missed, and the total has the latest try" with 
     sitting.press("r")
     expect sitting.shows("Your best: {slow} a minute")
     expect sitting.finish() == 375
-    expect sitting.has_line("New best, up from {slow}") and not sitting.shows("Your best")
+    expect has_line(sitting.screen(), "New best, up from {slow}") and not sitting.shows("Your best")
 
     var speed = 0
     for is_slow in [false, true] {
@@ -201,7 +195,7 @@ test "a damaged record is kept, and the text starts afresh with a card that says
     expect run_command("eight.txt --page 3", has_terminal: true).exit_code == 1
 
     var next = Sitting("eight.txt")
-    expect next.shows("Page 1") and next.shows("record was damaged") and not next.shows("best")
+    expect next.shows("Page 1") and next.shows(damage_warning) and not next.shows("best")
     expect next.shows("The Speck in Your Eye") and next.shows("Press Space")
     _ = next.finish()
     expect not next.shows("damaged") and not next.shows("best")
@@ -219,15 +213,13 @@ test "damage that a finish finds is reported until the clock is next started" wi
     _ = cut_record()
     sitting.press("\r")
     _ = sitting.finish()
-    expect sitting.shows("record was damaged") and not sitting.shows("Not saved")
+    expect sitting.shows(damage_warning) and not sitting.shows("Not saved")
     sitting.press("r")
-    expect sitting.shows("record was damaged")
+    expect sitting.shows(damage_warning)
     _ = sitting.finish()
     expect not sitting.shows("damaged")
   })
 }
-
-const damage_warning = "The record was damaged, so this text starts afresh."
 
 // Finishes the first page and quits. Returns the record's path and its bytes.
 fn play_first_page() -> (Text, List<u8>) {
@@ -252,7 +244,9 @@ test "damage that's found in a window too small for a card is reported by the ne
     if is_killed { small.process.signal(:kill) } else { _ = small.quit() }
 
     var next = Sitting("eight.txt")
-    expect next.shows("Page 1") and next.has_line(damage_warning) and not next.shows("best")
+    expect next.shows("Page 1")
+      and has_line(next.screen(), damage_warning)
+      and not next.shows("best")
     _ = next.quit()
 
     var last = Sitting("eight.txt")
@@ -272,18 +266,16 @@ test "the card warns of a record that can't be read, until it can be" with scena
     main_host().edit_disk(disk => disk.folders[record.key] = true)
 
     var next = Sitting("eight.txt")
-    expect next.has_line(unreadable_warning)
+    expect has_line(next.screen(), unreadable_warning)
     expect next.shows("Page 1") and not next.shows("damaged") and records().is_empty()
 
     main_host().edit_disk(disk => _ = disk.folders.swap_remove(record.key))
     write_file(record.key, record.value)
     next.press("l{up}\r")
-    expect next.shows("Page 1") and next.has_line("Your best: {speed} a minute")
+    expect next.shows("Page 1") and has_line(next.screen(), "Your best: {speed} a minute")
     expect not next.shows("The record")
   })
 }
-
-const unreadable_warning = "The record can't be read, so bests may be missing."
 
 test "with --page, the first card has the best or the warning before any key is pressed"
     with scenarios {
@@ -293,14 +285,14 @@ test "with --page, the first card has the best or the warning before any key is 
     _ = first.quit()
 
     var second = Sitting("eight.txt --page 1")
-    expect second.has_line("Your best: {speed} a minute")
+    expect has_line(second.screen(), "Your best: {speed} a minute")
     _ = second.quit()
 
     path = records().keys()[0]
     remove_file(path)
     main_host().edit_disk(disk => disk.folders[path] = true)
     var third = Sitting("eight.txt --page 2")
-    expect third.has_line(unreadable_warning)
+    expect has_line(third.screen(), unreadable_warning)
   })
 }
 
@@ -315,7 +307,7 @@ test "damage that only the list has found is left for the next game's card" with
     _ = first.quit()
 
     var next = Sitting("eight.txt")
-    expect next.shows("Page 1") and next.has_line(damage_warning)
+    expect next.shows("Page 1") and has_line(next.screen(), damage_warning)
   })
 }
 
@@ -327,8 +319,7 @@ test "the instructions and both warnings fit on a card in the smallest window" w
     main_host().edit_disk(disk => disk.folders[path] = true)
 
     var next = Sitting("eight.txt", columns: 72, rows: 21)
-    screen = next.screen().replace("▓", " ")
-    expect screen.lines().map(line => line.trim()).filter(line => not line.is_empty())[1..] == [
+    expect squeezed_lines(next.screen().replace("▓", " "))[1..] == [
       "The Speck in Your Eye",
       "Rest on each word until its bar fills, then press Space.",
       "A floater follows your gaze, and hides what you need.",
@@ -338,7 +329,7 @@ test "the instructions and both warnings fit on a card in the smallest window" w
       damage_warning,
       unreadable_warning,
       "Press Space to start the clock",
-      "Space start   L list   Q quit",
+      "Space start L list Q quit",
     ]
   })
 }
@@ -385,7 +376,7 @@ test "a record that's a symbolic link isn't saved over" with scenarios {
 
     var sitting = Sitting("eight.txt --page 2")
     _ = sitting.finish()
-    expect sitting.has_line("Not saved")
+    expect has_line(sitting.screen(), "Not saved")
     _ = sitting.quit()
     expect sitting.process.stderr().starts_with("speck: the record wasn't saved: ")
     main_host().run_function(() => {
@@ -398,13 +389,11 @@ test "a record that's a symbolic link isn't saved over" with scenarios {
 // Opens the list, and returns its heading and rows with one space between words.
 fn Sitting.list(edit self) -> List<Text> {
   @press("l")
-  lines = @screen().lines().map(line => line.words().list().join(" "))
-  lines.filter(line => not line.is_empty() and not line.ends_with("Q quit"))
+  squeezed_lines(@screen()).filter(line => not line.ends_with("Q quit"))
 }
 
 const up = "\x1b[A"
 const down = "\x1b[B"
-const essay: [u8] = embed "sample.txt"
 
 test "the essay's bookmark follows what's finished, and the list opens any of it" with scenarios {
   set_time_limit(120s)
@@ -444,8 +433,8 @@ test "the essay's bookmark follows what's finished, and the list opens any of it
     last.press(down)
     expect last.screen() == listed
     last.press("{up}{up}\r")
-    expect last.shows("Page 3") and last.has_line("Your best: {speeds[2]} a minute")
-    specks = prose_game(essay.utf8_lossy(), 3).reading.specks
+    expect last.shows("Page 3") and has_line(last.screen(), "Your best: {speeds[2]} a minute")
+    specks = prose_game(essay, 3).reading.specks
     expect specks.size == 3 and last.screen().count("▓") == paint.card(specks, []).text().count("▓")
 
     last.press(" l")
@@ -453,13 +442,6 @@ test "the essay's bookmark follows what's finished, and the list opens any of it
     last.press("pl")
     expect last.shows("Paused") and not last.shows("pages finished")
   })
-}
-
-// Returns the tenths of a second that the screen has just after some words.
-fn Sitting.time_after(edit self, words: Str) -> Int {
-  screen = @screen()
-  time = screen.cut_text("{words} 0:").1 else panic("there's no {words} in {screen}")
-  time.first_bytes(4).replace(".", "").to_int() else panic("no time is after {words}")
 }
 
 test "the total has each page once, however I move between them" with scenarios {
@@ -477,11 +459,12 @@ test "the total has each page once, however I move between them" with scenarios 
     expect sitting.finish(is_slow: true) < first_speed
 
     // Page 2 took 0.16 s, and each time is rounded down.
-    in_all = sitting.time_after("In all, 8 words in")
-    expect in_all - sitting.time_after("7 words in") is 1 | 2
+    in_all = time_on(sitting.screen(), after: "In all, 8 words in")
+    expect [100ms, 200ms].has(in_all - time_on(sitting.screen(), after: "7 words in"))
 
     sitting.press("\r")
-    expect sitting.finish() == 375 and sitting.time_after("In all, 8 words in") == in_all
+    expect sitting.finish() == 375
+      and time_on(sitting.screen(), after: "In all, 8 words in") == in_all
     expect sitting.list() == [
       "2 of 2 pages finished",
       "Page 1 {first_speed} a minute bookmark",
@@ -495,7 +478,8 @@ test "three games share a record, and what they showed outlasts SIGKILL" with sc
     var first = Sitting("eight.txt --page 2"), second = Sitting("eight.txt --page 2")
     var third = Sitting("eight.txt --page 1")
     expect first.finish() == 375
-    expect second.finish(is_slow: true) < 375 and second.has_line("Your best: 375 a minute")
+    expect second.finish(is_slow: true) < 375
+      and has_line(second.screen(), "Your best: 375 a minute")
     speed = third.finish()
     expect first.list()[0] == "2 of 2 pages finished"
     first.press("l")
@@ -542,18 +526,7 @@ test "if only the first finish was saved, leaving gives its bookmark and the rea
   })
 }
 
-const tyger = """
-  Tyger Tyger, burning bright,
-  In the forests of the night;
-  What immortal hand or eye,
-  Could frame thy fearful symmetry?
-
-  In what distant deeps or skies,
-  Burnt the fire of thine eyes?
-  On what wings dare he aspire?
-  What the hand, dare seize the fire?
-
-  """
+const tyger_file = "{tyger[..4].join("\n")}\n\n{tyger[4..].join("\n")}\n"
 
 // Starts the clock, and returns the page's lines from the left edge of the text.
 fn Sitting.page_lines(edit self) -> List<Text> {
@@ -568,15 +541,14 @@ fn Sitting.page_lines(edit self) -> List<Text> {
 
 test "a poem keeps its lines with --verse, and its bookmark counts those pages" with scenarios {
   with_eight(() => {
-    write_file("tyger.txt", tyger)
-    poem = tyger.lines().filter(line => not line.is_empty()).map(line => copy line)
+    write_file("tyger.txt", tyger_file)
     var first = Sitting("tyger.txt --verse")
-    expect first.shows("0 of 38 words") and first.page_lines() == poem[..7]
+    expect first.shows("0 of 38 words") and first.page_lines() == tyger[..7]
     first.press("pr")
     _ = first.finish()
     first.press("\r")
     expect first.shows("Page 2   0 of 7 words") and first.shows("A thread has come loose")
-    expect first.page_lines() == poem[7..]
+    expect first.page_lines() == tyger[7..]
     first.press("p")
     [total, bookmark] = first.quit() else panic("two lines are printed")
     expect total.starts_with("You read 38 words in ")
@@ -594,7 +566,7 @@ test "a poem keeps its lines with --verse, and its bookmark counts those pages" 
 test "--verse goes before or after the file, counts for --page and works with the essay"
     with scenarios {
   with_eight(() => {
-    write_file("tyger.txt", tyger)
+    write_file("tyger.txt", tyger_file)
     for arguments in [
       "--verse --page 2 tyger.txt",
       "tyger.txt --verse --page 2",

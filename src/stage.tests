@@ -1,28 +1,20 @@
 import ./game { prose_game }
 import ./patience
 import ./record_file { RecordFile }
+import ./testing/screens { has_line, squeezed_lines }
 
 // Returns what's shown for a text that has no record.
 fn screen_of(game: Game) -> Text { draw(game, Progress.new(RecordFile.of("", :prose))).text() }
 
-// Plays a game, and keeps its own tally from what the screen shows.
-type Player { game: Game, words: Int = 0, ticks: Int = 0, hidden_ticks: Int = 0 }
+fn status_of(game: Game) -> Text { squeezed_lines(screen_of(game))[0] }
 
 // Each page has 14 words, under the place where the first speck comes down.
-fn Player.new() -> Player {
-  Player { game: prose_game("floaters everywhere\n\n".repeat(7 * 8)) }
-}
+const floaters = "floaters everywhere\n\n".repeat(7 * 8)
 
-fn Player.screen(self) -> Text { screen_of(@game) }
+// A game, with counts of its words and ticks that are kept apart from the game's own.
+type Tally { game: Game, words: Int = 0, ticks: Int = 0, hidden_ticks: Int = 0 }
 
-fn Player.status(self) -> Text { @screen().lines()[0].words().list().join(" ") }
-
-// A speck may be floating beside the line.
-fn Player.has_line(self, text: Str) -> Bool {
-  @screen().lines().any(line => line.replace("▓", " ").trim() == text)
-}
-
-fn Player.tick(edit self) {
+fn Tally.tick(edit self) {
   due = copy @game.reading.due_word()
   @game.tick()
   @ticks += 1
@@ -31,14 +23,14 @@ fn Player.tick(edit self) {
   // A speck can cover the bar as well, so this looks at the letters.
   if @game.phase == :playing and @game.reading.due_word() is some(word) {
     if due == word and word.has(@game.reading.gaze) {
-      line = @screen().lines()[word.row + 1].char_list()
+      line = screen_of(@game).lines()[word.row + 1].char_list()
       if line[word.column..word.column + word.width].has('▓') { @hidden_ticks += 1 }
     }
   }
 }
 
 // Starts with a long look at the margin, which is on the clock but not behind a speck.
-fn Player.read_page(edit self, ticks_in_margin: Int) {
+fn Tally.read_page(edit self, ticks_in_margin: Int) {
   (@words, @ticks, @hidden_ticks) = (0, 0, 0)
   @game.start()
   @game.move_eye(:glance(:top))
@@ -47,7 +39,8 @@ fn Player.read_page(edit self, ticks_in_margin: Int) {
     if not word.has(@game.reading.gaze) { @game.move_eye(:forward) }
     @tick()
     pace = speed(@words, @ticks)
-    expect @status() == "Page {@game.page_number} {@words} of 14 words {pace} wpm {clock(@ticks)}"
+    expect status_of(@game)
+      == "Page {@game.page_number} {@words} of 14 words {pace} wpm {clock(@ticks)}"
   }
 }
 
@@ -59,31 +52,33 @@ fn clock(ticks: Int) -> Text {
 }
 
 test "the status line and the results count this page, and the total counts them all" {
-  var player = Player.new(), all_ticks = 0
+  var tally = Tally { game: prose_game(floaters) }, all_ticks = 0
   for page, ticks_in_margin in [3, 1600, 40] {
-    expect player.status() == "Page {page + 1} 0 of 14 words 0:00.0"
-    player.read_page(ticks_in_margin)
-    all_ticks += player.ticks
+    expect status_of(tally.game) == "Page {page + 1} 0 of 14 words 0:00.0"
+    tally.read_page(ticks_in_margin)
+    all_ticks += tally.ticks
     all_words = 14 * (page + 1)
 
-    expect player.has_line("{speed(14, player.ticks)} words a minute")
-    expect player.has_line("14 words in {clock(player.ticks)}")
-    expect player.hidden_ticks >= 5
-    expect player.has_line("{clock(player.hidden_ticks)} spent behind a speck")
+    results = screen_of(tally.game)
+    expect has_line(results, "{speed(14, tally.ticks)} words a minute")
+    expect has_line(results, "14 words in {clock(tally.ticks)}")
+    expect tally.hidden_ticks >= 5
+    expect has_line(results, "{clock(tally.hidden_ticks)} spent behind a speck")
     total = "{all_words} words in {clock(all_ticks)}, at {speed(all_words, all_ticks)} a minute"
-    expect player.has_line("In all, {total}") == (page > 0)
-    player.game.turn_page()
+    expect has_line(results, "In all, {total}") == (page > 0)
+    tally.game.turn_page()
   }
 }
 
 test "reading a page again shows only the new try" {
-  var player = Player.new()
-  player.read_page(300)
-  player.game.restart_page()
-  player.read_page(3)
-  expect player.has_line("14 words in {clock(player.ticks)}")
-  expect player.has_line("{clock(player.hidden_ticks)} spent behind a speck")
-  expect not player.screen().contains("In all")
+  var tally = Tally { game: prose_game(floaters) }
+  tally.read_page(300)
+  tally.game.restart_page()
+  tally.read_page(3)
+  results = screen_of(tally.game)
+  expect has_line(results, "14 words in {clock(tally.ticks)}")
+  expect has_line(results, "{clock(tally.hidden_ticks)} spent behind a speck")
+  expect not results.contains("In all")
 }
 
 test "a new try begins with the same screen as the first did" {
@@ -99,7 +94,7 @@ test "a new try begins with the same screen as the first did" {
 }
 
 test "the card before each page names the speck that it adds" {
-  var game = Player.new().game
+  var game = prose_game(floaters)
   for news in [
     "The Speck in Your Eye",
     "A thread",
@@ -142,41 +137,42 @@ test "the remark fits every speed" {
 }
 
 // Reads until this many words are left, and flings away any speck that's in the way.
-fn Player.read_until(edit self, words_left: Int) {
-  @game.start()
-  while @game.reading.page.words.size - @game.reading.words_read > words_left {
-    due = copy @game.reading.due_word() else panic("words are left")
-    if reading.is_hidden(due, @game.reading.specks) {
-      @game.move_eye(:glance(:right))
-      @game.tick()
+fn read_until(edit game: Game, words_left: Int) {
+  game.start()
+  while game.reading.page.words.size - game.reading.words_read > words_left {
+    due = copy game.reading.due_word() else panic("words are left")
+    if reading.is_hidden(due, game.reading.specks) {
+      game.move_eye(:glance(:right))
+      game.tick()
     }
 
-    if not due.has(@game.reading.gaze) { @game.move_eye(:forward) }
-    @game.tick()
+    if not due.has(game.reading.gaze) { game.move_eye(:forward) }
+    game.tick()
   }
 }
 
 test "the results have the remark for this try's speed, whatever was read before it" {
-  var player = Player { game: prose_game("a b c\n\n".repeat(7 * 2)) }, seen = Set<Int>()
+  var game = prose_game("a b c\n\n".repeat(7 * 2)), seen = Set<Int>()
   before = each("nothing", "a try", "a page")
   if before != "nothing" {
-    player.read_until(0)
-    if before == "a try" { player.game.restart_page() } else { player.game.turn_page() }
+    read_until(edit game, 0)
+    if before == "a try" { game.restart_page() } else { game.turn_page() }
   }
 
   // Each tick of waiting before the last word makes a slower try, down to a speed of 0.
-  player.read_until(1)
+  read_until(edit game, 1)
   while not seen.has(0) {
-    var finished = copy player
-    finished.read_until(0)
-    pace = speed(21, finished.game.reading.ticks)
+    var finished = copy game
+    read_until(edit finished, 0)
+    pace = speed(21, finished.reading.ticks)
     if not seen.has(pace) {
       seen.add(pace)
-      expect finished.has_line(pace.with_noun("word", "words") + " a minute")
-      expect finished.has_line(earned(pace) else panic("every speed has a remark"))
+      results = screen_of(finished)
+      expect has_line(results, pace.with_noun("word", "words") + " a minute")
+      expect has_line(results, earned(pace) else panic("every speed has a remark"))
     }
 
-    for _ in 0..if pace > 50 { 1 } else { 500 } { player.game.tick() }
+    for _ in 0..if pace > 50 { 1 } else { 500 } { game.tick() }
   }
 
   expect [59, 60, 89, 90, 119, 120, 149, 150].all(pace => seen.has(pace))

@@ -8,6 +8,8 @@ import unicode
 import ./game { prose_game }
 import ./patience
 import ./record_file { RecordFile }
+import ./testing/screens { squeezed_lines }
+import ./testing/texts { damage_warning, eight, essay, unreadable_warning }
 
 with Env = FakeEnv { vars: Map.of_pairs([("XDG_STATE_HOME", "state")]), arguments: [] },
   Fs, Disk, FileInfo, FileControl = FakeDisk.new(),
@@ -140,7 +142,7 @@ fn Player.read_words(edit self, count: Int) -> Int {
 }
 
 test "a page ends with its speed, and Enter turns to one with another speck" {
-  var player = Player.started("a\n\n".repeat(8))
+  var player = Player.started(eight)
   first_ms = player.read_words(7)
   player.wait(10)
   expect player.screen().contains(" {7 * 60_000 / first_ms} words a minute")
@@ -197,10 +199,8 @@ test "the text stays in its place in a large window, through every glance" {
   }
 }
 
-const essay: [u8] = embed "sample.txt"
-
 test "the essay stays in its place in a large window, as a speck comes to hold up a word" {
-  var player = Player.new(essay.utf8_lossy())
+  var player = Player.new(essay)
   player.resize(120, 41)
   player.press(" ")
   expect player.place_of("Look at a clear sky") == (14, 34)
@@ -271,7 +271,7 @@ test "a window that's wide but short is asked for no more than the game needs" {
 
 // Returns a player on the first of two pages.
 fn Player.in_phase(phase: Phase) -> Player {
-  var player = Player.new("a\n\n".repeat(8))
+  var player = Player.new(eight)
   if phase != :ready { player.press(" ") }
   if phase == :paused { player.press("p") }
   if phase == :scored { _ = player.read_words(7) }
@@ -602,11 +602,6 @@ test "a list that's out of sight takes no keys, and comes back as it was" {
   expect player.screen() == before
 }
 
-// Returns the lines of the screen that aren't blank, with one space between words.
-fn Player.lines(edit self) -> List<Text> {
-  @screen().lines().map(line => line.words().list().join(" ")).filter(line => not line.is_empty())
-}
-
 test "a long list scrolls in the smallest window, and shows none of the text" {
   var player = Player.new("secret\n\n".repeat(7 * 1200))
   for page in 1001..=1040 {
@@ -637,7 +632,7 @@ test "a long list scrolls in the smallest window, and shows none of the text" {
 
     if first < 1025 { meant.push("More below") }
     meant.push("Up/Down move Page Up/Down jump Enter open Esc or L back Q quit")
-    expect player.lines() == meant
+    expect squeezed_lines(player.screen()) == meant
   }
 }
 
@@ -661,8 +656,6 @@ fn Player.sit_down(rows: Int) -> Player {
   _ = player.screen()
   player
 }
-
-const damage_warning = "The record was damaged, so this text starts afresh."
 
 test "the first card after any damage says so, and a later sitting doesn't" (
   happenings: List<Happening>,
@@ -765,8 +758,7 @@ type WayToCard = new_sitting | restart | turn_page | list
 
 test "a card warns just when the record can't be read, whatever is in the way" {
   (obstacle, way) = (each(Obstacle.all), each(WayToCard.all))
-  text = "a\n\n".repeat(8)
-  var player = Player.new(text)
+  var player = Player.new(eight)
   for page in 1..=2 {
     player.app.progress.add(Finish { page, speed: 999, is_last_page: page == 2 })
   }
@@ -775,14 +767,14 @@ test "a card warns just when the record can't be read, whatever is in the way" {
 
   // It's in the way, then the record is back, and then there's none.
   for round in 0..3 {
-    player = Player.new(text)
+    player = Player.new(eight)
     patience.finish_page(edit player.app.game)
     clear_away()
     if round < 2 { Fs.files[record.key] = record.value }
     if round == 0 { obstruct(obstacle, record.key) }
     match way {
       :new_sitting => {
-        player = Player.new(text)
+        player = Player.new(eight)
         player.app.start_sitting()
       }
       :restart => player.press("r")
@@ -791,7 +783,7 @@ test "a card warns just when the record can't be read, whatever is in the way" {
     }
 
     screen = player.screen()
-    warns = screen.contains("The record can't be read, so bests may be missing.")
+    warns = screen.contains(unreadable_warning)
     expect warns == (round == 0 and obstacle != :nothing)
     expect screen.contains("Press Space") and not screen.contains("damaged")
     if not warns { expect screen.contains("Your best: 999") == (round < 2) }
