@@ -4,13 +4,15 @@ import system { FakeDisk, FakeEnv, FakeLog, FakeStdin, FakeStdout }
 import tasks
 import unix { FakeTerminal }
 import extra/tui
-import ./record { Finish }
+import ./testing/records { damage_record, record_path, save_best }
 import ./testing/screens { time_on }
 import ./testing/texts { damage_warning, eight }
 
+const book = "Ishmael"
+
 fn disk_with_book() -> FakeDisk {
   var disk = FakeDisk.new()
-  disk.files["book.txt"] = copy "Ishmael".bytes
+  disk.files["book.txt"] = copy book.bytes
   disk
 }
 
@@ -197,26 +199,17 @@ test "a signal that comes during a save doesn't lose the finish" {
 }
 
 test "a bookmark that's past the end opens page 1, and its row in the list opens nothing" {
-  var progress = Progress.new(RecordFile.of(eight, :prose))
-  progress.add(Finish { page: 2, speed: 100, is_last_page: false })
+  save_best(eight, 2, 100)
   expect play_eight("l\rq") == 0 and Signals.exit_signal is none
   shown = screens()
   expect shown[0].contains("Page 1") and shown.any(screen => screen.contains("> Page 3"))
   expect not shown.any(screen => screen.contains("A comma"))
 }
 
-// Saves a record for the book and cuts off its last byte. Returns its path.
-fn damage_record() -> Text {
-  var progress = Progress.new(RecordFile.of("Ishmael", :prose))
-  progress.add(Finish { page: 1, speed: 100, is_last_page: true })
-  path = Fs.files.keys().first_where(name => name != "book.txt") else panic("it was saved")
-  _ = Fs.files[path].pop()
-  path
-}
-
 test "the first card reports damage even if the folder stays locked, and the record is left alone" {
   run_as_written()
-  _ = damage_record()
+  save_best(book, 1, 100, is_last_page: true)
+  _ = damage_record(book)
   before = copy Fs.files
 
   _lock = record_file.lock()
@@ -275,7 +268,9 @@ test "the clock counts the time that the terminal took output, and little of any
 
 test "a warning of damage that a stalled terminal held up to the end is left for the next game" {
   run_as_written()
-  path = damage_record()
+  save_best(book, 1, 100, is_last_page: true)
+  _ = damage_record(book)
+  path = record_path(book)
   (start, goes_on) = (Clock.monotonic(), each(false, true))
   Signals.after(5s, :term)
   terminal = Stalling { stalls: [(start, start + if goes_on { 3s } else { 1h })] }

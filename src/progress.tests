@@ -1,16 +1,12 @@
 import sim
-import system { FakeDisk, FakeEnv, FakeLog }
 import tasks
+import ./testing/records { record_path, save_best, started_progress }
 
-with Env = FakeEnv { vars: Map.of_pairs([("XDG_STATE_HOME", "state")]), arguments: [] },
-  Fs, Disk, FileInfo, FileControl = FakeDisk.new(),
-  Log = FakeLog.new()
+with record_file
 
-fn open() -> Progress {
-  var progress = Progress.new(RecordFile.of("a text of six pages", :prose))
-  progress.start_sitting()
-  progress
-}
+const book = "a text of six pages"
+
+fn open() -> Progress { started_progress(book) }
 
 fn Progress.finish(edit self, page: PageNumber, speed: Size) {
   @add(Finish { page, speed, is_last_page: page == 6 })
@@ -96,15 +92,9 @@ test "a power cut during a save leaves the old best or the new one" {
   expect open().best(1) == 200 or (progress.failure is not none and open().best(1) == 100)
 }
 
-// Saves a record with a best on page 1, and returns its path.
-fn saved_path() -> Text {
-  var progress = open()
-  progress.finish(1, 100)
-  Fs.files.keys()[0]
-}
-
 test "each damaged record is moved aside under a name of its own" {
-  path = saved_path()
+  save_best(book, 1, 100)
+  path = record_path(book)
   for damaged in ["", "first", "second"] {
     Fs.files[path] = copy damaged.bytes
     var progress = open()
@@ -118,7 +108,8 @@ test "each damaged record is moved aside under a name of its own" {
 }
 
 test "a record that's damaged during a sitting is moved aside by the next save" {
-  path = saved_path()
+  save_best(book, 1, 100)
+  path = record_path(book)
   var progress = open()
   Fs.files[path] = copy "damaged".bytes
   progress.finish(1, 50)
@@ -129,7 +120,8 @@ test "a record that's damaged during a sitting is moved aside by the next save" 
 }
 
 test "a damaged record that can't be moved isn't saved over" {
-  path = saved_path()
+  save_best(book, 1, 100)
+  path = record_path(book)
   Fs.files[path] = copy "damaged".bytes
   Fs.denied = ["{path}.damaged"]
   var progress = open()
@@ -139,7 +131,8 @@ test "a damaged record that can't be moved isn't saved over" {
 }
 
 test "games that find the same damage keep its bytes, and don't move each other's new record" {
-  Fs.files[saved_path()] = copy "damaged".bytes
+  save_best(book, 1, 100)
+  Fs.files[record_path(book)] = copy "damaged".bytes
   were_saved = simulate(() => tasks.map_index(3, game => {
     var progress = open()
     progress.finish(2 + game, 200)
@@ -153,7 +146,8 @@ test "games that find the same damage keep its bytes, and don't move each other'
 }
 
 test "a power cut as damage is set aside loses neither its bytes nor its warning" {
-  path = saved_path()
+  save_best(book, 1, 100)
+  path = record_path(book)
   var progress = open()
   Fs.files[path] = copy "damaged".bytes
   Disk.power_loss_after = each(0..10)

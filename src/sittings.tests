@@ -1,8 +1,6 @@
 // These tests run whole games, one after another and side by side, on a simulated machine.
-import codec
 import file_details
 import io
-import sha256
 import system
 import extra/tui
 import server/scenarios {
@@ -11,11 +9,12 @@ import server/scenarios {
 import ./game { prose_game }
 import ./main
 import ./paint
+import ./testing/records { damage_record, put_folder_for_record, record_path }
 import ./testing/screens { has_line, squeezed_lines, time_on }
 import ./testing/texts { damage_warning, eight, essay, tyger, unreadable_warning }
 
-fn with_eight(story: fn()) {
-  files: [(Str, [u8])] = [("eight.txt", eight)]
+// The machine starts with just these files, and no records.
+fn on_machine(story: fn(), files: [(Str, [u8])] = []) {
   scenarios.run(
     main.main,
     autostart: false,
@@ -24,6 +23,8 @@ fn with_eight(story: fn()) {
     story,
   )
 }
+
+fn with_eight(story: fn()) { on_machine(story, [("eight.txt", eight)]) }
 
 // `seen` is how much of the program's output the terminal has been given.
 type Sitting { process: HostProcess, terminal: tui.Pane, seen: Size = 0 }
@@ -92,6 +93,14 @@ fn Sitting.quit(self) -> List<Text> {
   var terminal = tui.Pane.new(200, 9, 0)
   _ = terminal.push(printed.bytes)
   terminal.frame(0).text().lines().filter(line => not line.is_blank()).map(line => copy line)
+}
+
+// Finishes the page that a new sitting opens at, and quits. Returns the speed.
+fn play_page(arguments: Str) -> Int {
+  var sitting = Sitting(arguments)
+  speed = sitting.finish()
+  _ = sitting.quit()
+  speed
 }
 
 // Returns the bytes of each file in the folder of records, by its path.
@@ -174,21 +183,11 @@ test "a finish that can't be saved is reported, and the exit code is as usual" w
   })
 }
 
-// Cuts the only record to half its length, and returns its path and what's left of it.
-fn cut_record() -> (Text, List<u8>) {
-  [file] = records().entry_list() else panic("there's one record")
-  half = copy file.value[..file.value.size / 2]
-  write_file(file.key, half)
-  (file.key, half)
-}
-
 test "a damaged record is kept, and the text starts afresh with a card that says so"
     with scenarios {
   with_eight(() => {
-    var first = Sitting("eight.txt")
-    _ = first.finish()
-    _ = first.quit()
-    (path, half) = cut_record()
+    _ = play_page("eight.txt")
+    (path, cut) = (record_path(eight), damage_record(eight))
 
     // A game that shows no card leaves the damage for one that does.
     expect run_command("eight.txt").exit_code == 1
@@ -199,7 +198,7 @@ test "a damaged record is kept, and the text starts afresh with a card that says
     expect next.shows("The Speck in Your Eye") and next.shows("Press Space")
     _ = next.finish()
     expect not next.shows("damaged") and not next.shows("best")
-    expect records().size == 2 and records().has(path) and records().values().has(half)
+    expect records().size == 2 and records().has(path) and records().values().has(cut)
 
     var last = Sitting("eight.txt")
     expect last.shows("Page 2") and not last.shows("damaged")
@@ -210,7 +209,7 @@ test "damage that a finish finds is reported until the clock is next started" wi
   with_eight(() => {
     var sitting = Sitting("eight.txt")
     _ = sitting.finish()
-    _ = cut_record()
+    _ = damage_record(eight)
     sitting.press("\r")
     _ = sitting.finish()
     expect sitting.shows(damage_warning) and not sitting.shows("Not saved")
@@ -221,22 +220,12 @@ test "damage that a finish finds is reported until the clock is next started" wi
   })
 }
 
-// Finishes the first page and quits. Returns the record's path and its bytes.
-fn play_first_page() -> (Text, List<u8>) {
-  var sitting = Sitting("eight.txt")
-  _ = sitting.finish()
-  _ = sitting.quit()
-  [file] = records().entry_list() else panic("there's one record")
-  (file.key, file.value)
-}
-
 test "damage that's found in a window too small for a card is reported by the next game"
     with scenarios {
   is_killed = each(false, true)
   with_eight(() => {
-    (path, whole) = play_first_page()
-    cut = whole[..whole.size - 1]
-    write_file(path, cut)
+    _ = play_page("eight.txt")
+    cut = damage_record(eight)
 
     var small = Sitting("eight.txt", rows: 20)
     expect small.shows("Enlarge the window")
@@ -251,7 +240,7 @@ test "damage that's found in a window too small for a card is reported by the ne
 
     var last = Sitting("eight.txt")
     expect last.shows("Press Space") and not last.shows("The record")
-    expect records() == Map.of_pairs([("{path}.damaged-1", copy cut)])
+    expect records() == Map.of_pairs([("{record_path(eight)}.damaged-1", cut)])
   })
 }
 
@@ -262,8 +251,7 @@ test "the card warns of a record that can't be read, until it can be" with scena
     speed = first.finish()
     _ = first.quit()
     [record] = records().entry_list() else panic("there's one record")
-    remove_file(record.key)
-    main_host().edit_disk(disk => disk.folders[record.key] = true)
+    put_folder_for_record(eight)
 
     var next = Sitting("eight.txt")
     expect has_line(next.screen(), unreadable_warning)
@@ -280,17 +268,12 @@ test "the card warns of a record that can't be read, until it can be" with scena
 test "with --page, the first card has the best or the warning before any key is pressed"
     with scenarios {
   with_eight(() => {
-    var first = Sitting("eight.txt")
-    speed = first.finish()
-    _ = first.quit()
-
+    speed = play_page("eight.txt")
     var second = Sitting("eight.txt --page 1")
     expect has_line(second.screen(), "Your best: {speed} a minute")
     _ = second.quit()
 
-    path = records().keys()[0]
-    remove_file(path)
-    main_host().edit_disk(disk => disk.folders[path] = true)
+    put_folder_for_record(eight)
     var third = Sitting("eight.txt --page 2")
     expect has_line(third.screen(), unreadable_warning)
   })
@@ -298,9 +281,9 @@ test "with --page, the first card has the best or the warning before any key is 
 
 test "damage that only the list has found is left for the next game's card" with scenarios {
   with_eight(() => {
-    (path, whole) = play_first_page()
+    _ = play_page("eight.txt")
     var first = Sitting("eight.txt")
-    write_file(path, whole[..whole.size - 1])
+    _ = damage_record(eight)
     _ = Sitting("eight.txt", rows: 20).quit()
     expect first.list()[0] == "0 of 2 pages finished"
     wait(1s)
@@ -313,10 +296,10 @@ test "damage that only the list has found is left for the next game's card" with
 
 test "the instructions and both warnings fit on a card in the smallest window" with scenarios {
   with_eight(() => {
-    (path, whole) = play_first_page()
-    write_file(path, whole[..whole.size - 1])
+    _ = play_page("eight.txt")
+    _ = damage_record(eight)
     _ = Sitting("eight.txt", rows: 20).quit()
-    main_host().edit_disk(disk => disk.folders[path] = true)
+    put_folder_for_record(eight)
 
     var next = Sitting("eight.txt", columns: 72, rows: 21)
     expect squeezed_lines(next.screen().replace("▓", " "))[1..] == [
@@ -335,13 +318,11 @@ test "the instructions and both warnings fit on a card in the smallest window" w
 }
 
 test "long texts that differ only in their last byte have a record each" with scenarios {
-  with_eight(() => {
+  on_machine(() => {
     lines = "a\n\n".repeat(30_000)
     write_file("first.txt", "{lines}a")
     write_file("second.txt", "{lines}b")
-    var played = Sitting("first.txt")
-    _ = played.finish()
-    _ = played.quit()
+    _ = play_page("first.txt")
 
     var second = Sitting("second.txt")
     expect second.shows("Page 1") and second.list()[0] == "0 of 4286 pages finished"
@@ -355,7 +336,7 @@ test "a record that's deleted during a sitting starts afresh, with no warning" w
   with_eight(() => {
     var sitting = Sitting("eight.txt")
     _ = sitting.finish()
-    remove_file(records().keys()[0])
+    remove_file(record_path(eight))
     sitting.press("\r")
     expect sitting.shows("Press Space") and not sitting.shows("The record")
 
@@ -367,22 +348,19 @@ test "a record that's deleted during a sitting starts afresh, with no warning" w
 
 test "a record that's a symbolic link isn't saved over" with scenarios {
   with_eight(() => {
-    (path, whole) = play_first_page()
-    link = system.any_path(path)
-    main_host().run_function(() => {
-      io.rename(link, "state/speck/moved")
-      file_details.make_symlink("moved", link)
-    })
+    _ = play_page("eight.txt")
+    link = system.any_path(record_path(eight))
+    whole = io.read(link)
+    io.rename(link, "state/speck/moved")
+    file_details.make_symlink("moved", link)
 
     var sitting = Sitting("eight.txt --page 2")
     _ = sitting.finish()
     expect has_line(sitting.screen(), "Not saved")
     _ = sitting.quit()
     expect sitting.process.stderr().starts_with("speck: the record wasn't saved: ")
-    main_host().run_function(() => {
-      expect file_details.link_target(link) == "moved".bytes
-      expect io.read(link) == whole and io.read("state/speck/moved") == whole
-    })
+    expect file_details.link_target(link) == "moved".bytes
+    expect io.read("state/speck/moved") == whole
   })
 }
 
@@ -397,7 +375,7 @@ const down = "\x1b[B"
 
 test "the essay's bookmark follows what's finished, and the list opens any of it" with scenarios {
   set_time_limit(120s)
-  with_eight(() => {
+  on_machine(() => {
     var first = Sitting(""), speeds = List<Int>()
     for page in 1..=3 {
       if page > 1 { first.press("\r") }
@@ -540,7 +518,7 @@ fn Sitting.page_lines(edit self) -> List<Text> {
 }
 
 test "a poem keeps its lines with --verse, and its bookmark counts those pages" with scenarios {
-  with_eight(() => {
+  on_machine(() => {
     write_file("tyger.txt", tyger_file)
     var first = Sitting("tyger.txt --verse")
     expect first.shows("0 of 38 words") and first.page_lines() == tyger[..7]
@@ -565,7 +543,7 @@ test "a poem keeps its lines with --verse, and its bookmark counts those pages" 
 
 test "--verse goes before or after the file, counts for --page and works with the essay"
     with scenarios {
-  with_eight(() => {
+  on_machine(() => {
     write_file("tyger.txt", tyger_file)
     for arguments in [
       "--verse --page 2 tyger.txt",
@@ -587,7 +565,7 @@ test "--verse goes before or after the file, counts for --page and works with th
 }
 
 test "games with and without --verse leave each other's bookmark and bests alone" with scenarios {
-  with_eight(() => {
+  on_machine(() => {
     // This is one page of prose, or two of verse.
     write_file("lines.txt", "a\n".repeat(8))
     var prose = Sitting("lines.txt"), verse = Sitting("lines.txt --verse")
@@ -608,7 +586,7 @@ test "games with and without --verse leave each other's bookmark and bests alone
 
 test "invisible marks don't split words, and a zero-width space still does" with scenarios {
   option = each("", " --verse")
-  with_eight(() => {
+  on_machine(() => {
     write_file("marks.txt", "said\u{200e}, no can\u{2060}not \u{2068}Ann\u{2069}! one\u{200b}two")
     var sitting = Sitting("marks.txt{option}")
     expect sitting.shows("0 of 6 words")
@@ -618,7 +596,7 @@ test "invisible marks don't split words, and a zero-width space still does" with
 
 test "a soft hyphen takes no column and no time, and the record is still the file's"
     with scenarios {
-  with_eight(() => {
+  on_machine(() => {
     text = "hy\u{ad}phen\u{ad}ation"
     write_file("soft.txt", text)
     var sitting = Sitting("soft.txt")
@@ -626,12 +604,12 @@ test "a soft hyphen takes no column and no time, and the record is still the fil
     expect sitting.screen().count("━") + sitting.screen().count("·") == 11
     wait(1s)
     expect sitting.shows(" 166 words a minute")
-    expect records().keys().map(path => path.ends_with(codec.hex(sha256.sha256(text)))) == [true]
+    expect records().keys() == [record_path(text)]
   })
 }
 
 test "invisible marks don't fill a line, or make a word by themselves" with scenarios {
-  with_eight(() => {
+  on_machine(() => {
     write_file("full.txt", "{"x".repeat(26)}\u{ad}{"x".repeat(26)}")
     var sitting = Sitting("full.txt")
     expect sitting.shows("0 of 1 word") and sitting.page_lines() == ["x".repeat(52)]

@@ -1,10 +1,10 @@
 import ./game { prose_game }
 import ./patience
-import ./record_file { RecordFile }
+import ./testing/records { progress_of }
 import ./testing/screens { has_line, squeezed_lines }
 
 // Returns what's shown for a text that has no record.
-fn screen_of(game: Game) -> Text { draw(game, Progress.new(RecordFile.of("", :prose))).text() }
+fn screen_of(game: Game) -> Text { draw(game, progress_of("")).text() }
 
 fn status_of(game: Game) -> Text { squeezed_lines(screen_of(game))[0] }
 

@@ -1,28 +1,29 @@
 // A Session runs the view with no terminal.
-import codec
 import file_details
 import io
-import sha256
-import system { FakeDisk, FakeEnv, FakeLog }
+import system
 import unicode
 import ./game { prose_game }
 import ./patience
-import ./record_file { RecordFile }
+import ./record_file
+import ./testing/records { progress_of, record_path, save_best }
 import ./testing/screens { squeezed_lines }
 import ./testing/texts { damage_warning, eight, essay, unreadable_warning }
 
-with Env = FakeEnv { vars: Map.of_pairs([("XDG_STATE_HOME", "state")]), arguments: [] },
-  Fs, Disk, FileInfo, FileControl = FakeDisk.new(),
-  Log = FakeLog.new()
-
-fn app_of(text: Str, page: Int = 1) -> App {
-  App.new(prose_game(text, page), Progress.new(RecordFile.of(text, :prose)))
-}
+with record_file
 
 type Player { app: App, session: ui.Session }
 
-fn Player.new(text: Str) -> Player {
-  var player = Player { app: app_of(text), session: ui.Session.new((stage.columns, stage.rows)) }
+// Starts a sitting, and draws its first frame.
+fn Player.new(
+  text: Str,
+  page: Int = 1,
+  columns: Size = stage.columns,
+  rows: Size = stage.rows,
+) -> Player {
+  app = App.new(prose_game(text, page), progress_of(text))
+  var player = Player { app, session: ui.Session.new((columns, rows)) }
+  player.app.start_sitting()
   _ = player.screen()
   player
 }
@@ -525,8 +526,8 @@ test "the stage stays where its page began, in any window and after any moves or
 test "the stage stays in its place with each mark, card and speck that the game can show" {
   (columns, rows) =
     each((72, 21), (73, 22), (74, 21), (72, 23), (120, 41), (1001, 24), (80, 301), (400, 120))
-  app = app_of("a\n\n".repeat(7 * 5) + "floaters everywhere and always", 6)
-  var player = Player { app, session: ui.Session.new((columns, rows)) }, seen = ""
+  text = "a\n\n".repeat(7 * 5) + "floaters everywhere and always"
+  var player = Player.new(text, 6, columns, rows), seen = ""
   (column, row) = ((columns - 72) / 2, (rows - 21) / 2)
   player.expect_stage_at(column, row)
   for key in "  w a s d pr ".chars {
@@ -603,11 +604,9 @@ test "a list that's out of sight takes no keys, and comes back as it was" {
 }
 
 test "a long list scrolls in the smallest window, and shows none of the text" {
-  var player = Player.new("secret\n\n".repeat(7 * 1200))
-  for page in 1001..=1040 {
-    player.app.progress.add(Finish { page, speed: page - 1001, is_last_page: false })
-  }
-
+  text = "secret\n\n".repeat(7 * 1200)
+  var player = Player.new(text)
+  for page in 1001..=1040 { save_best(text, page, page - 1001) }
   player.press("l")
   (up, down, page_up, page_down) = ("\x1b[A", "\x1b[B", "\x1b[5~", "\x1b[6~")
   for (key, first, selected) in [
@@ -649,20 +648,12 @@ type Happening =
 
 fn Player.is_at_card(edit self) -> Bool { @screen().contains("L list") }
 
-// Starts a sitting on a text of one short word, as main does.
-fn Player.sit_down(rows: Int) -> Player {
-  var player = Player { app: app_of("a"), session: ui.Session.new((stage.columns, rows)) }
-  player.app.start_sitting()
-  _ = player.screen()
-  player
-}
-
 test "the first card after any damage says so, and a later sitting doesn't" (
   happenings: List<Happening>,
 ) {
-  var rows = stage.rows, player = Player.sit_down(rows), lock: io.Lock? = none
-  player.app.progress.add(Finish { page: 1, speed: 1, is_last_page: true })
-  path = Fs.files.keys()[0]
+  var rows = stage.rows, player = Player.new("a", rows: rows), lock: io.Lock? = none
+  save_best("a", 1, 1, is_last_page: true)
+  path = record_path("a")
   var is_untold = false, damaged = Set<List<u8>>()
   for index, happening in happenings.first_items(12) {
     junk = copy "damage {index}".bytes
@@ -674,7 +665,7 @@ test "the first card after any damage says so, and a later sitting doesn't" (
       :lock_or_unlock => if lock is none { lock = record_file.lock() } else { lock = none }
       :new_sitting => {
         is_sound = not is_untold and not damaged.has(Fs.files.get(path) else [])
-        player = Player.sit_down(rows)
+        player = Player.new("a", rows: rows)
         if is_sound { expect not player.screen().contains("damaged") }
       }
       else => {
@@ -694,9 +685,9 @@ test "the first card after any damage says so, and a later sitting doesn't" (
           :damage_at_results => player.press("r")
           :damage_and_kill_before_results => {
             player.wait(1)
-            player = Player.sit_down(rows)
+            player = Player.new("a", rows: rows)
           }
-          else => player = Player.sit_down(rows)
+          else => player = Player.new("a", rows: rows)
         }
       }
     }
@@ -713,10 +704,10 @@ test "the first card after any damage says so, and a later sitting doesn't" (
 
 test "a key counts a warning as seen at once, unless its card is out of sight" {
   rows = each(stage.rows, stage.rows - 1)
-  Fs.files["state/speck/{codec.hex(sha256.sha256("a"))}"] = []
-  var player = Player.sit_down(rows)
+  Fs.files[record_path("a")] = []
+  var player = Player.new("a", rows: rows)
   player.press("q")
-  player = Player.sit_down(stage.rows)
+  player = Player.new("a")
   expect player.screen().contains(damage_warning) == (rows < stage.rows)
 }
 
@@ -758,25 +749,18 @@ type WayToCard = new_sitting | restart | turn_page | list
 
 test "a card warns just when the record can't be read, whatever is in the way" {
   (obstacle, way) = (each(Obstacle.all), each(WayToCard.all))
-  var player = Player.new(eight)
-  for page in 1..=2 {
-    player.app.progress.add(Finish { page, speed: 999, is_last_page: page == 2 })
-  }
-
+  for page in 1..=2 { save_best(eight, page, 999, is_last_page: page == 2) }
   [record] = Fs.files.entry_list() else panic("there's one record")
 
   // It's in the way, then the record is back, and then there's none.
   for round in 0..3 {
-    player = Player.new(eight)
+    var player = Player.new(eight)
     patience.finish_page(edit player.app.game)
     clear_away()
     if round < 2 { Fs.files[record.key] = record.value }
     if round == 0 { obstruct(obstacle, record.key) }
     match way {
-      :new_sitting => {
-        player = Player.new(eight)
-        player.app.start_sitting()
-      }
+      :new_sitting => player = Player.new(eight)
       :restart => player.press("r")
       :turn_page => player.press("\r")
       :list => player.press("l\r")
