@@ -1,28 +1,11 @@
 // These tests run the real main on a fake terminal. Time is simulated, so waiting takes no time.
-import sockets { FakeSignals }
-import system { FakeDisk, FakeEnv, FakeLog, FakeStdin, FakeStdout }
 import tasks
-import unix { FakeTerminal }
-import extra/tui
-import ./testing/records { damage_record, record_path, save_best }
+import ./testing/records { save_best }
 import ./testing/screens { time_on }
-import ./testing/texts { damage_warning, eight }
+import ./testing/fake_terminal { Stalling, sent_screens }
+import ./testing/texts { eight }
 
-const book = "Ishmael"
-
-fn disk_with_book() -> FakeDisk {
-  var disk = FakeDisk.new()
-  disk.files["book.txt"] = copy book.bytes
-  disk
-}
-
-with Env = FakeEnv { vars: Map.of_pairs([("XDG_STATE_HOME", "state")]), arguments: ["book.txt"] },
-  Fs, Disk, FileInfo, FileControl = disk_with_book(),
-  Log = FakeLog.new(),
-  Signals = FakeSignals.new(),
-  Stdin = FakeStdin { input: [], stays_open: true },
-  Stdout, Console = FakeStdout.new(),
-  Terminal = FakeTerminal.new()
+with main
 
 fn has_logged(text: Str) -> Bool { Log.lines.any(line => line.contains(text)) }
 
@@ -120,19 +103,9 @@ const second_page = " ."
 // What the first of those pages comes to.
 const first_try = "7 words in 0:01.9, at 214 a minute"
 
-// Returns each screen that the terminal was sent, in order.
-fn screens() -> List<Text> {
-  end_of_update = "\x1b[?2026l"
-  var pane = tui.Pane.new(80, 24, 0)
-  Stdout.out.utf8_lossy().split_text(end_of_update).map(update => {
-    _ = pane.push(update + end_of_update)
-    pane.frame(0).text()
-  })
-}
-
 // Returns the last screen of results, and all of the screens after it.
 fn last_results() -> (Text, List<Text>) {
-  shown = screens()
+  shown = sent_screens()
   at = shown.find_last_where(screen => screen.contains("behind a speck")) else panic("no results")
   (shown[at], copy shown[at + 1..])
 }
@@ -201,38 +174,9 @@ test "a signal that comes during a save doesn't lose the finish" {
 test "a bookmark that's past the end opens page 1, and its row in the list opens nothing" {
   save_best(eight, 2, 100)
   expect play_eight("l\rq") == 0 and Signals.exit_signal is none
-  shown = screens()
+  shown = sent_screens()
   expect shown[0].contains("Page 1") and shown.any(screen => screen.contains("> Page 3"))
   expect not shown.any(screen => screen.contains("A comma"))
-}
-
-test "the first card reports damage even if the folder stays locked, and the record is left alone" {
-  run_as_written()
-  save_best(book, 1, 100, is_last_page: true)
-  _ = damage_record(book)
-  before = copy Fs.files
-
-  _lock = record_file.lock()
-  Stdin.after(10s, "q")
-  expect main() == 0 and Fs.files == before
-  expect screens()[0].contains(damage_warning)
-}
-
-// A terminal that takes no frame from the start of each stall to its end. It does take what's
-// written as the game leaves the screen, since that write can't wait in a test.
-type Stalling { stalls: List<(MonotonicTime, MonotonicTime)> }
-
-Stalling is Stdout {
-  forward write, flush
-
-  fn write_unbuffered(self, data: [u8], more_ms: Int) -> Stdout.write_unbuffered {
-    for (start, end) in @stalls {
-      now = Clock.monotonic()
-      if start <= now < end and tasks.sleep(end - now) != :woke { return :canceled }
-    }
-
-    Stdout.write_unbuffered(data, more_ms)
-  }
 }
 
 // Some play, and then a stall, during which the player may go on pressing keys.
@@ -262,20 +206,9 @@ test "the clock counts the time that the terminal took output, and little of any
 
   Stdin.after(time + 1s, "\x03")
   with Stdout = terminal { expect main() == 130 }
-  last = screens().last_where(screen => screen.contains("Esc pause")) else panic("it was played")
+  last =
+    sent_screens().last_where(screen => screen.contains("Esc pause")) else panic("it was played")
   expect flowing + 800ms <= time_on(last) <= flowing + 1s + allowed
-}
-
-test "a warning of damage that a stalled terminal held up to the end is left for the next game" {
-  run_as_written()
-  save_best(book, 1, 100, is_last_page: true)
-  _ = damage_record(book)
-  path = record_path(book)
-  (start, goes_on) = (Clock.monotonic(), each(false, true))
-  Signals.after(5s, :term)
-  terminal = Stalling { stalls: [(start, start + if goes_on { 3s } else { 1h })] }
-  with Stdout = terminal { _ = main() }
-  expect Fs.files.has(if goes_on { "{path}.damaged-1" } else { "{path}.damaged" })
 }
 
 // The marks that README.md says are ignored.

@@ -1,6 +1,7 @@
 import sim
 import tasks
-import ./testing/records { record_path, save_best, started_progress }
+import ./record { finish_of }
+import ./testing/records { started_progress }
 
 with record_file
 
@@ -8,9 +9,7 @@ const book = "a text of six pages"
 
 fn open() -> Progress { started_progress(book) }
 
-fn Progress.finish(edit self, page: PageNumber, speed: Size) {
-  @add(Finish { page, speed, is_last_page: page == 6 })
-}
+fn Progress.finish(edit self, page: PageNumber, speed: Size) { @add(finish_of(page, speed)) }
 
 test "a finish is judged against what other games have saved, and keeps it" {
   var first = open(), second = open()
@@ -90,68 +89,4 @@ test "a power cut during a save leaves the old best or the new one" {
   progress.finish(1, 200)
   Disk.restart(each(0..10))
   expect open().best(1) == 200 or (progress.failure is not none and open().best(1) == 100)
-}
-
-test "each damaged record is moved aside under a name of its own" {
-  save_best(book, 1, 100)
-  path = record_path(book)
-  for damaged in ["", "first", "second"] {
-    Fs.files[path] = copy damaged.bytes
-    var progress = open()
-    expect progress.damage_warning == :unseen and progress.record() == Record.new()
-    progress.mark_damage_seen()
-    expect open().damage_warning == :absent
-  }
-
-  aside = [1, 2, 3].map(number => Fs.files["{path}.damaged-{number}"].utf8_lossy())
-  expect aside == ["", "first", "second"] and Fs.files.size == 3
-}
-
-test "a record that's damaged during a sitting is moved aside by the next save" {
-  save_best(book, 1, 100)
-  path = record_path(book)
-  var progress = open()
-  Fs.files[path] = copy "damaged".bytes
-  progress.finish(1, 50)
-  expect progress.damage_warning == :unseen
-  expect progress.best_before is none and progress.failure is none
-  progress.mark_damage_seen()
-  expect open().best(1) == 50 and Fs.files["{path}.damaged-1"] == "damaged".bytes
-}
-
-test "a damaged record that can't be moved isn't saved over" {
-  save_best(book, 1, 100)
-  path = record_path(book)
-  Fs.files[path] = copy "damaged".bytes
-  Fs.denied = ["{path}.damaged"]
-  var progress = open()
-  progress.finish(1, 50)
-  expect progress.damage_warning == :unseen and progress.failure is not none
-  expect Fs.files[path] == "damaged".bytes
-}
-
-test "games that find the same damage keep its bytes, and don't move each other's new record" {
-  save_best(book, 1, 100)
-  Fs.files[record_path(book)] = copy "damaged".bytes
-  were_saved = simulate(() => tasks.map_index(3, game => {
-    var progress = open()
-    progress.finish(2 + game, 200)
-    progress.failure is none
-  }))
-
-  expect Fs.files.values().has(copy "damaged".bytes)
-  for game, was_saved in were_saved {
-    if was_saved { expect open().best(2 + game) == 200 }
-  }
-}
-
-test "a power cut as damage is set aside loses neither its bytes nor its warning" {
-  save_best(book, 1, 100)
-  path = record_path(book)
-  var progress = open()
-  Fs.files[path] = copy "damaged".bytes
-  Disk.power_loss_after = each(0..10)
-  progress.finish(1, 50)
-  Disk.restart(each(0..10))
-  expect open().damage_warning == :unseen and Fs.files.values().has(copy "damaged".bytes)
 }

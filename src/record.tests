@@ -1,5 +1,5 @@
 // The text has six pages.
-fn finish_of(page: PageNumber, speed: Size = 100) -> Finish {
+pub fn finish_of(page: PageNumber, speed: Size = 100) -> Finish {
   Finish { page, speed, is_last_page: page == 6 }
 }
 

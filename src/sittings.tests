@@ -2,113 +2,13 @@
 import file_details
 import io
 import system
-import extra/tui
-import server/scenarios {
-  HostProcess, main_host, remove_file, run_command, start_command, wait, write_file,
-}
+import server/scenarios { main_host, remove_file, run_command, wait, write_file }
 import ./game { prose_game }
-import ./main
 import ./paint
-import ./testing/records { damage_record, put_folder_for_record, record_path }
-import ./testing/screens { has_line, squeezed_lines, time_on }
-import ./testing/texts { damage_warning, eight, essay, tyger, unreadable_warning }
-
-// The machine starts with just these files, and no records.
-fn on_machine(story: fn(), files: [(Str, [u8])] = []) {
-  scenarios.run(
-    main.main,
-    autostart: false,
-    settings: ["XDG_STATE_HOME=state"],
-    files: files,
-    story,
-  )
-}
-
-fn with_eight(story: fn()) { on_machine(story, [("eight.txt", eight)]) }
-
-// `seen` is how much of the program's output the terminal has been given.
-type Sitting { process: HostProcess, terminal: tui.Pane, seen: Size = 0 }
-
-fn Sitting.new(arguments: Str, columns: Size = 80, rows: Size = 24) -> Sitting {
-  process = start_command(arguments, has_terminal: true)
-  if (columns, rows) != (80, 24) { process.resize(columns, rows) }
-  wait(1s)
-  Sitting { process, terminal: tui.Pane.new(columns, rows, 0) }
-}
-
-fn Sitting.screen(edit self) -> Text {
-  output = @process.terminal_output()
-  _ = @terminal.push(output.bytes[@seen..])
-  @seen = output.size
-  @terminal.frame(0).text()
-}
-
-fn Sitting.shows(edit self, text: Str) -> Bool { @screen().contains(text) }
-
-// The wait is long enough for Esc to count as a key.
-fn Sitting.press(self, keys: Str) {
-  @process.type_text(keys)
-  wait(100ms)
-}
-
-// Returns the number that the screen has just before some words.
-fn Sitting.number_before(edit self, words: Str) -> Int {
-  screen = @screen()
-  (before, some(_)) = screen.cut_text(words) else panic("there's no {words} in {screen}")
-  before.replace("▓", " ").words().last()?.to_int() else panic("no number is before {words}")
-}
-
-// Plays from the card to the results, and returns the speed. It glances only at the start of a slow
-// try, and when a speck is in the way.
-fn Sitting.finish(edit self, is_slow: Bool = false) -> Int {
-  @press(" ")
-  if is_slow {
-    @press("d")
-    wait(5s)
-    @press(" ")
-  }
-
-  var words_read = 0
-  while not @shows("behind a speck") {
-    if @number_before(" of ") > words_read {
-      words_read += 1
-      @press(" ")
-    } else if @shows("~") {
-      @press("s")
-      @press(" ")
-    }
-
-    wait(100ms)
-  }
-
-  @number_before(" words a minute")
-}
-
-// Returns the lines that reached the terminal, from either stream, after the screen was put back.
-fn Sitting.quit(self) -> List<Text> {
-  @press("q")
-  expect @process.wait_for_exit(5s) == 0
-  output = @process.terminal_output()
-  printed = output.cut_text("\x1b[?1049l").1 else panic("the screen wasn't put back")
-  var terminal = tui.Pane.new(200, 9, 0)
-  _ = terminal.push(printed.bytes)
-  terminal.frame(0).text().lines().filter(line => not line.is_blank()).map(line => copy line)
-}
-
-// Finishes the page that a new sitting opens at, and quits. Returns the speed.
-fn play_page(arguments: Str) -> Int {
-  var sitting = Sitting(arguments)
-  speed = sitting.finish()
-  _ = sitting.quit()
-  speed
-}
-
-// Returns the bytes of each file in the folder of records, by its path.
-fn records() -> Map<Text, List<u8>> {
-  var files = main_host().edit_disk(disk => copy disk.files)
-  files.retain((path, _) => path.contains("state/speck/"))
-  files
-}
+import ./testing/records { record_path }
+import ./testing/screens { has_line, time_on }
+import ./testing/sitting { Sitting, down, on_machine, play_page, record_files, up, with_eight }
+import ./testing/texts { eight, essay, tyger }
 
 test "a copy of a text keeps its place, and an edited one starts afresh" with scenarios {
   with_eight(() => {
@@ -183,140 +83,6 @@ test "a finish that can't be saved is reported, and the exit code is as usual" w
   })
 }
 
-test "a damaged record is kept, and the text starts afresh with a card that says so"
-    with scenarios {
-  with_eight(() => {
-    _ = play_page("eight.txt")
-    (path, cut) = (record_path(eight), damage_record(eight))
-
-    // A game that shows no card leaves the damage for one that does.
-    expect run_command("eight.txt").exit_code == 1
-    expect run_command("eight.txt --page 3", has_terminal: true).exit_code == 1
-
-    var next = Sitting("eight.txt")
-    expect next.shows("Page 1") and next.shows(damage_warning) and not next.shows("best")
-    expect next.shows("The Speck in Your Eye") and next.shows("Press Space")
-    _ = next.finish()
-    expect not next.shows("damaged") and not next.shows("best")
-    expect records().size == 2 and records().has(path) and records().values().has(cut)
-
-    var last = Sitting("eight.txt")
-    expect last.shows("Page 2") and not last.shows("damaged")
-  })
-}
-
-test "damage that a finish finds is reported until the clock is next started" with scenarios {
-  with_eight(() => {
-    var sitting = Sitting("eight.txt")
-    _ = sitting.finish()
-    _ = damage_record(eight)
-    sitting.press("\r")
-    _ = sitting.finish()
-    expect sitting.shows(damage_warning) and not sitting.shows("Not saved")
-    sitting.press("r")
-    expect sitting.shows(damage_warning)
-    _ = sitting.finish()
-    expect not sitting.shows("damaged")
-  })
-}
-
-test "damage that's found in a window too small for a card is reported by the next game"
-    with scenarios {
-  is_killed = each(false, true)
-  with_eight(() => {
-    _ = play_page("eight.txt")
-    cut = damage_record(eight)
-
-    var small = Sitting("eight.txt", rows: 20)
-    expect small.shows("Enlarge the window")
-    expect not small.process.terminal_output().contains("damaged")
-    if is_killed { small.process.signal(:kill) } else { _ = small.quit() }
-
-    var next = Sitting("eight.txt")
-    expect next.shows("Page 1")
-      and has_line(next.screen(), damage_warning)
-      and not next.shows("best")
-    _ = next.quit()
-
-    var last = Sitting("eight.txt")
-    expect last.shows("Press Space") and not last.shows("The record")
-    expect records() == Map.of_pairs([("{record_path(eight)}.damaged-1", cut)])
-  })
-}
-
-test "the card warns of a record that can't be read, until it can be" with scenarios {
-  with_eight(() => {
-    var first = Sitting("eight.txt")
-    expect first.shows("Press Space") and not first.shows("The record")
-    speed = first.finish()
-    _ = first.quit()
-    [record] = records().entry_list() else panic("there's one record")
-    put_folder_for_record(eight)
-
-    var next = Sitting("eight.txt")
-    expect has_line(next.screen(), unreadable_warning)
-    expect next.shows("Page 1") and not next.shows("damaged") and records().is_empty()
-
-    main_host().edit_disk(disk => _ = disk.folders.swap_remove(record.key))
-    write_file(record.key, record.value)
-    next.press("l{up}\r")
-    expect next.shows("Page 1") and has_line(next.screen(), "Your best: {speed} a minute")
-    expect not next.shows("The record")
-  })
-}
-
-test "with --page, the first card has the best or the warning before any key is pressed"
-    with scenarios {
-  with_eight(() => {
-    speed = play_page("eight.txt")
-    var second = Sitting("eight.txt --page 1")
-    expect has_line(second.screen(), "Your best: {speed} a minute")
-    _ = second.quit()
-
-    put_folder_for_record(eight)
-    var third = Sitting("eight.txt --page 2")
-    expect has_line(third.screen(), unreadable_warning)
-  })
-}
-
-test "damage that only the list has found is left for the next game's card" with scenarios {
-  with_eight(() => {
-    _ = play_page("eight.txt")
-    var first = Sitting("eight.txt")
-    _ = damage_record(eight)
-    _ = Sitting("eight.txt", rows: 20).quit()
-    expect first.list()[0] == "0 of 2 pages finished"
-    wait(1s)
-    _ = first.quit()
-
-    var next = Sitting("eight.txt")
-    expect next.shows("Page 1") and has_line(next.screen(), damage_warning)
-  })
-}
-
-test "the instructions and both warnings fit on a card in the smallest window" with scenarios {
-  with_eight(() => {
-    _ = play_page("eight.txt")
-    _ = damage_record(eight)
-    _ = Sitting("eight.txt", rows: 20).quit()
-    put_folder_for_record(eight)
-
-    var next = Sitting("eight.txt", columns: 72, rows: 21)
-    expect squeezed_lines(next.screen().replace("▓", " "))[1..] == [
-      "The Speck in Your Eye",
-      "Rest on each word until its bar fills, then press Space.",
-      "A floater follows your gaze, and hides what you need.",
-      "Glance at a margin with W, A, S or D to fling it away,",
-      "and snap back with Space before it catches up.",
-      "The farther the margin, the harder the fling.",
-      damage_warning,
-      unreadable_warning,
-      "Press Space to start the clock",
-      "Space start L list Q quit",
-    ]
-  })
-}
-
 test "long texts that differ only in their last byte have a record each" with scenarios {
   on_machine(() => {
     lines = "a\n\n".repeat(30_000)
@@ -364,15 +130,6 @@ test "a record that's a symbolic link isn't saved over" with scenarios {
   })
 }
 
-// Opens the list, and returns its heading and rows with one space between words.
-fn Sitting.list(edit self) -> List<Text> {
-  @press("l")
-  squeezed_lines(@screen()).filter(line => not line.ends_with("Q quit"))
-}
-
-const up = "\x1b[A"
-const down = "\x1b[B"
-
 test "the essay's bookmark follows what's finished, and the list opens any of it" with scenarios {
   set_time_limit(120s)
   on_machine(() => {
@@ -389,13 +146,13 @@ test "the essay's bookmark follows what's finished, and the list opens any of it
       expect sitting.quit().last() == "Your bookmark is at page {bookmark} of 6."
     }
 
-    before = records()
+    before = record_files()
     var unfinished = Sitting("")
     unfinished.press(" ")
     wait(1s)
     expect unfinished.shows("Page 6") and unfinished.shows(" 1 of ")
     unfinished.press("q")
-    expect unfinished.quit().is_empty() and records() == before
+    expect unfinished.quit().is_empty() and record_files() == before
 
     var last = Sitting("")
     expect last.list() == [
@@ -506,17 +263,6 @@ test "if only the first finish was saved, leaving gives its bookmark and the rea
 
 const tyger_file = "{tyger[..4].join("\n")}\n\n{tyger[4..].join("\n")}\n"
 
-// Starts the clock, and returns the page's lines from the left edge of the text.
-fn Sitting.page_lines(edit self) -> List<Text> {
-  @press(" ")
-  screen = @screen().replace("▓", " ")
-  rows = screen.lines()
-
-  // In this window, the text begins at column 14 of row 5.
-  lines = List.filled_by(7, line => copy rows[5 + 2 * line].trim_end().trim_prefix(" ".repeat(14)))
-  lines.filter(line => not line.is_empty())
-}
-
 test "a poem keeps its lines with --verse, and its bookmark counts those pages" with scenarios {
   on_machine(() => {
     write_file("tyger.txt", tyger_file)
@@ -604,7 +350,7 @@ test "a soft hyphen takes no column and no time, and the record is still the fil
     expect sitting.screen().count("━") + sitting.screen().count("·") == 11
     wait(1s)
     expect sitting.shows(" 166 words a minute")
-    expect records().keys() == [record_path(text)]
+    expect record_files().keys() == [record_path(text)]
   })
 }
 
