@@ -1,8 +1,7 @@
 // These tests run the real main on a fake terminal. Time is simulated, so waiting takes no time.
 import tasks
 import ./testing/records { save_best }
-import ./testing/screens { time_on }
-import ./testing/fake_terminal { Stalling, sent_screens }
+import ./testing/fake_terminal { sent_screens }
 import ./testing/texts { eight }
 
 with main
@@ -179,57 +178,8 @@ test "a bookmark that's past the end opens page 1, and its row in the list opens
   expect not shown.any(screen => screen.contains("A comma"))
 }
 
-// Some play, and then a stall, during which the player may go on pressing keys.
-data Stall { after: u8, length: u8, has_keys: Bool }
-
-test "the clock counts the time that the terminal took output, and little of any stall" (
-  stalls: List<Stall>,
-) {
-  run_as_written()
-  Fs.files["book.txt"] = copy "one two three".bytes
-  Stdin.after(1s, " d")
-  var terminal = Stalling { stalls: [] }, time = 1s, flowing = 0s, allowed = 0s
-  for stall in stalls.first_items(3) {
-    (gap, length) = (100ms + 4ms * Int(stall.after), 40ms * Int(stall.length))
-    start = Clock.monotonic() + time + gap
-    terminal.stalls.push((start, start + length))
-    if stall.has_keys {
-      for beat in 0..8 {
-        Stdin.after(time + gap + length * beat / 8, ["wd"[beat % 2]])
-      }
-    }
-
-    time += gap + length
-    flowing += gap
-    allowed += min(length, 2s)
-  }
-
-  Stdin.after(time + 1s, "\x03")
-  with Stdout = terminal { expect main() == 130 }
-  last =
-    sent_screens().last_where(screen => screen.contains("Esc pause")) else panic("it was played")
-  expect flowing + 800ms <= time_on(last) <= flowing + 1s + allowed
-}
-
-// The marks that README.md says are ignored.
-const marks = "\u{ad}\u{2060}\u{feff}\u{61c}\u{200e}\u{200f}\u{202a}\u{202b}\u{202c}\u{202d}\u{202e}\u{2066}\u{2067}\u{2068}\u{2069}"
-
-// These are set differently if anything comes between them.
-table Scrap  | text: Str {
-  letters    | "can"
-  line       | "mmmmmmmmmmmmmmmmmmmmmmmmmm"
-  space      | " "
-  carriage   | "\r"
-  feed       | "\n"
-  accent     | "\u{301}"
-  woman      | "👩"
-  joiner     | "\u{200d}"
-  flag_half  | "\u{1f1ec}"
-  unseen_gap | "\u{200b}"
-}
-
-// Returns every word of a file as the game sets it, page by page.
-fn words_of(bytes: [u8], layout: Layout) -> List<List<page.Word>> {
+// Returns every word of a file as the game sets it, page by page. It's for text_file.tests.
+pub fn words_of(bytes: [u8], layout: Layout) -> List<List<page.Word>> {
   var game = open_game(bytes, 1, layout), pages = List<List<page.Word>>()
   for number in 1..=game.count_pages() {
     game.open_page(number)
@@ -237,36 +187,4 @@ fn words_of(bytes: [u8], layout: Layout) -> List<List<page.Word>> {
   }
 
   pages
-}
-
-test "a file is set just as it would be without its invisible marks, wherever they are" (
-  scraps: List<(Scrap, u8?)>,
-  layout: Layout,
-) {
-  var plain = "", marked = ""
-  for (scrap, mark) in scraps.first_items(40) {
-    if mark is some(index) {
-      marked.push_char(marks.char_list()[index % marks.char_count()])
-    }
-
-    plain.add(scrap.text)
-    marked.add(scrap.text)
-  }
-
-  meant = words_of("{plain.repeat(5)}end", layout)
-  file = "{marked.repeat(5)}end"
-  expect words_of(file, layout) == meant
-  utf16 = "\u{feff}{file}".to_utf16().flat_map(unit => copy unit.le_bytes()[..])
-  expect words_of(utf16, layout) == meant
-}
-
-test "those marks are all that's left out of a file" {
-  var every_char = "", meant = ""
-  for code in 1..0x11_0000 {
-    char = Char.of(u32(code)) else continue
-    every_char.push_char(char)
-    if not marks.contains("{char}") { meant.push_char(char) }
-  }
-
-  expect text_file.decode(every_char) == meant
 }
