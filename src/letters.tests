@@ -130,17 +130,17 @@ test "whatever letters a word has, it keeps to its own columns and loses none th
 type Columns = Int where 0 <= it <= 2
 
 // How wide a terminal draws some of the characters that terminals disagree on. One that's set up
-// for East Asian text gives two columns to é, and to a speck's ▓.
-data Widths { trigram: Columns, soft_hyphen: Columns, accented: Columns, has_wide_specks: Bool }
+// for East Asian text gives two columns to ’ and é, and to a speck's ▓.
+data Widths { trigram: Columns, apostrophe: Columns, accented: Columns, has_wide_specks: Bool }
 
 test "each letter and speck is in its own column, however wide a terminal draws the others" (
   widths: Widths,
   moves: List<(Press, u8)>,
 ) {
-  var player = Player.started("A ☰☰menu at the ca\u{ad}fé, née ☰ bar. ".repeat(9))
+  var player = Player.started("A ☰☰menu at the l’été, née ☰ bar. ".repeat(9))
   stand_ins: List<(Text, Text)> = [
     ("☰", "=".repeat(widths.trigram)),
-    ("\u{ad}", "-".repeat(widths.soft_hyphen)),
+    ("’", "'".repeat(widths.apostrophe)),
     ("é", "e".repeat(widths.accented)),
     ("▓", if widths.has_wide_specks { "##" } else { "#" }),
   ]

@@ -53,7 +53,7 @@ test "a word that's wider than a line is cut between its letters" {
 }
 
 test "control characters never reach the page" {
-  expect all_words("\u{feff}red\x1b[31m\u{202e}text\x07") == ["red", "[31m", "text"]
+  expect all_words("\x7fred\x1b[31m\u{9b}text\x07") == ["red", "[31m", "text"]
 }
 
 test "a line of the longest emoji is one word, but endless accents end one" {
@@ -214,7 +214,7 @@ test "only LF and CR end a line of verse, and a line with nothing to see takes n
   expect verse_pages("\u{feff}\n\na\n\u{200b}\u{301}\x1b\n\u{a0}b\n\n") == [["a", "b"]]
 }
 
-// The ticket's rule, the slow way: each line of the file is set by itself, as prose.
+// A slow model of verse: each line of the file is set by itself, as prose.
 fn expect_set_line_by_line(text: Str) {
   var lines = List<Text>()
   for line in text.replace("\r", "\n").split('\n') {
