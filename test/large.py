@@ -1,45 +1,23 @@
 #!/usr/bin/env python3
 """Opens large and odd files in the built program, $PROGRAM, and reads a word of each."""
-import fcntl
 import os
-import pty
-import select
-import struct
-import subprocess
-import termios
 import time
 
+from game import Game
+
 MEGABYTE = 1 << 20
-os.environ["XDG_STATE_HOME"] = os.path.abspath("state")
-
-
-def wait_for(keyboard, text):
-    output, deadline = b"", time.monotonic() + 60
-    while text not in output:
-        ready, _, _ = select.select([keyboard], [], [], max(deadline - time.monotonic(), 0))
-        assert ready and time.monotonic() < deadline, f"it didn't show {text}"
-        output += os.read(keyboard, 65536)
 
 
 def play(name, contents, *options):
     with open("book.txt", "wb") as file:
         file.write(contents)
 
-    keyboard, terminal = pty.openpty()
-    fcntl.ioctl(terminal, termios.TIOCSWINSZ, struct.pack("4H", 24, 80, 0, 0))
     started = time.monotonic()
-    command = [os.environ["PROGRAM"], "book.txt", *options]
-    program = subprocess.Popen(command, stdin=terminal, stdout=terminal)
-    try:
-        wait_for(keyboard, b"start the clock")
-        os.write(keyboard, b" ")
-        wait_for(keyboard, "━".encode())
-        os.write(keyboard, b"qq")
-        wait_for(keyboard, b"\x1b[?1049l")  # It has left the alternate screen.
-        assert program.wait(60) == 0
-    finally:
-        program.kill()
-
+    game = Game("book.txt", *options, XDG_STATE_HOME=os.path.abspath("state"))
+    game.press(" ")
+    game.wait_for("━")
+    game.press("q")  # During play, the first Q only pauses.
+    game.quit()
     print(f"{name}: {time.monotonic() - started:.1f} s")
 
 
