@@ -1,7 +1,7 @@
 // These tests run the real main on a fake terminal. Time is simulated, so waiting takes no time.
 import tasks
-import ./testing/records { save_best }
 import ./testing/fake_terminal { sent_screens }
+import ./testing/records { save_best }
 import ./testing/texts { eight }
 
 with main

@@ -14,7 +14,7 @@ import ./record_file { RecordFile }
 //    becomes NAME.damaged-N, so no later game warns of it.
 // 4. It's dismissed, and so `absent` again, when the clock is next started.
 //
-// A record that hasn't been set aside by step 3 is still damaged, so the next read starts over.
+// A record that hasn't been set aside by step 3 is still damaged, so the next read warns again.
 pub type DamageWarning = absent | unseen | seen
 
 // What a try at reading the record found.

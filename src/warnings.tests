@@ -8,13 +8,13 @@ import ./main { book }
 import ./record { Record, finish_of }
 import ./record_file
 import ./stage
+import ./testing/fake_terminal { Stalling, sent_screens }
 import ./testing/records {
   Obstacle, clear_away, damage_record, obstruct, put_folder_for_record, record_path, save_best,
   started_progress,
 }
 import ./testing/screens { has_line, squeezed_lines }
 import ./testing/sitting { Sitting, play_page, record_files, up, with_eight }
-import ./testing/fake_terminal { Stalling, sent_screens }
 import ./testing/texts { damage_warning, eight, unreadable_warning }
 import ./view { Player }
 
